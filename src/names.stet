@@ -1,0 +1,50 @@
+// The name records that lead visitors to a machine.
+
+import ./times { Seconds }
+
+pub type RecordId = Size  // A position in Names.records.
+pub type ServerId = Size  // A position in the plan's list of name servers.
+
+pub type Kind =
+  | address               // Gives a machine's address. Only these are switched to the new one.
+  | alias(RecordId)       // Gives another name, which the visitor then looks up.
+  | flat_alias(RecordId)  // Its server looks the other name up, and gives the address as its own.
+
+pub type Publishers = List<ServerId> where it.size > 0
+
+pub data Record {
+  name: Text,
+  kind: Kind,
+  lifetime: Seconds,
+  short_lifetime: Seconds,
+  servers: Publishers,
+} where short_lifetime <= lifetime
+
+// The versions that a record goes through on each of its servers, in order.
+pub type Stage = original | shortened | switched
+
+pub fn Stage.is_before(self, other: Stage) -> Bool { Int(self) < Int(other) }
+
+pub fn Record.target(self) -> RecordId? {
+  match @kind {
+    :address => none
+    :alias(target) | :flat_alias(target) => target
+  }
+}
+
+// A name only points to an earlier one, so every chain ends at an address.
+pub data Names { records: List<Record> = [] }
+  where every id, record in records {
+    if record.target() is some(target) { target < id }
+  }
+
+// Returns the record and each one that it leads to, ending with an address.
+pub fn Names.chain(self, start: RecordId) -> List<RecordId> {
+  var chain: List<RecordId> = [start], last = start
+  while @records[last].target() is some(target) {
+    chain.push(target)
+    last = target
+  }
+
+  chain
+}
