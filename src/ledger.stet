@@ -28,6 +28,18 @@ pub fn Confirmed.stage(self) -> Stage {
 
 // Notes a confirmation that arrived at `now`. They may come late, twice or out of order.
 pub fn Ledger.confirm(edit self, record: RecordId, server: ServerId, stage: Stage, now: Time) {
+  // Only the first word of a stage counts, and only for the record and the server that it's about.
+  spec was = (old self).confirmed(record, server)
+  claim @confirmed(record, server).shortened
+    == if stage is :original { was.shortened } else { was.shortened else now }
+  claim @confirmed(record, server).switched
+    == if stage is :switched { was.switched else now } else { was.switched }
+  claim every id: RecordId {
+    every other: ServerId {
+      (id, other) == (record, server) or @confirmed(id, other) == (old self).confirmed(id, other)
+    }
+  }
+
   edit entry = @entries.get_or_insert((record, server), Confirmed {})
 
   // A switched record has the short lifetime too, even if the update that shortened it was lost.
@@ -46,10 +58,63 @@ pub type Outlook =
   | unconfirmed(RecordId)
   | ends_with(OldAnswer)  // Until this answer expires.
 
+// Whether a visitor who uses this name at `time` could be sent to the old machine, for all that the
+// ledger knows. Answers may have been issued at any time, even before the move began.
+pub spec fn Ledger.could_lead_to_old(self, names: Names, id: RecordId, time: Int) -> Bool {
+  decreases id
+
+  record = names.records.get(id) else return false
+  match record.kind {
+    :address => any server in record.servers {
+      any issued: Int {
+        could_last(record, @confirmed(id, server), issued, time)
+          and not is_confirmed_before(@confirmed(id, server).switched, issued)
+      }
+    }
+    :alias(target) => @could_lead_to_old(names, target, time)
+    :flat_alias(target) => any server in record.servers {
+      any issued: Int {
+        could_last(record, @confirmed(id, server), issued, time)
+          and @could_lead_to_old(names, target, issued)
+      }
+    }
+  }
+}
+
+// Whether an answer from `issued` could be in use at `time`. A server counts as giving the long
+// lifetime until it has confirmed the short one.
+pub spec fn could_last(record: Record, confirmed: Confirmed, issued: Int, time: Int) -> Bool {
+  is_short = is_confirmed_before(confirmed.shortened, issued)
+  issued <= time <= issued + if is_short { record.short_lifetime } else { record.lifetime }
+}
+
+pub spec fn is_confirmed_before(confirmed: Time?, time: Int) -> Bool {
+  confirmed is some(at) and at < time
+}
+
+pub spec fn Outlook.covers(self, time: Int) -> Bool {
+  self is not :ends_with(answer) or time <= answer.issued + answer.lifetime
+}
+
 // Returns the outlook of each record, by its id.
 pub fn Ledger.outlooks(self, names: Names) -> List<Outlook> {
+  // Each outlook ends exactly when its name can no longer lead to the old machine.
+  claim result.size == names.records.size
+  claim every id in 0..result.size {
+    every time: Int {
+      result[id].covers(time) == @could_lead_to_old(names, id, time)
+    }
+  }
+
   var outlooks = List<Outlook>()
   for id, record in names.records {
+    invariant outlooks.size == id
+    invariant every done in 0..id {
+      every time: Int {
+        outlooks[done].covers(time) == @could_lead_to_old(names, done, time)
+      }
+    }
+
     outlook: Outlook = match record.kind {
       :address => @own_outlook(id, record, none)
       :alias(target) => outlooks[target]
@@ -68,9 +133,22 @@ pub fn Ledger.outlooks(self, names: Names) -> List<Outlook> {
 // The outlook of a record that gives out an address itself. A flat alias stops giving the old one
 // when its target's last old answer expires, and an address record when it's switched.
 fn Ledger.own_outlook(self, id: RecordId, record: Record, target_expires: Time?) -> Outlook {
+  claim every time: Int {
+    result.covers(time) == any server in record.servers {
+      could_outlast(record, @confirmed(id, server), target_expires, time)
+    }
+  }
+
   var last: OldAnswer? = none
-  for server in record.servers {
+  for at, server in record.servers {
+    invariant every time: Int {
+      (last is some(answer) and time <= answer.issued + answer.lifetime) == any done in 0..at {
+        could_outlast(record, @confirmed(id, record.servers[done]), target_expires, time)
+      }
+    }
+
     confirmed = @confirmed(id, server)
+    proof last_issue_decides(record, confirmed, target_expires)
     old_until = target_expires else confirmed.switched else return :unconfirmed(id)
     answer = last_answer(id, record, server, confirmed.shortened, old_until)
     if last is not some(other) or answer.expires() > other.expires() { last = answer }
@@ -92,4 +170,43 @@ fn last_answer(
   long = OldAnswer { record: id, server, issued: long_until, lifetime: record.lifetime }
   short = OldAnswer { record: id, server, issued: old_until, lifetime: record.short_lifetime }
   if short.expires() > long.expires() { short } else { long }
+}
+
+// Whether one server could have issued an old answer that's in use at `time`.
+spec fn could_outlast(
+  record: Record,
+  confirmed: Confirmed,
+  target_expires: Time?,
+  time: Int,
+) -> Bool {
+  any issued: Int {
+    could_last(record, confirmed, issued, time)
+      and not is_confirmed_before(target_expires else confirmed.switched, issued)
+  }
+}
+
+// Of all those answers, only two matter: the last one, and the last one with the long lifetime.
+proof fn last_issue_decides(record: Record, confirmed: Confirmed, target_expires: Time?) {
+  claim every time: Int {
+    could_outlast(record, confirmed, target_expires, time)
+      == match (target_expires else confirmed.switched) {
+        none => true
+        some(until) => time <= until + record.short_lifetime
+          or time <= min(confirmed.shortened else until, until) + record.lifetime
+      }
+  }
+
+  until = target_expires else confirmed.switched else Int.max_value()
+  long_until = min(confirmed.shortened else until, until)
+  prove every time: Int {
+    if time <= until + record.short_lifetime {
+      could_last(record, confirmed, min(time, until), time)
+    }
+  }
+
+  prove every time: Int {
+    if time <= long_until + record.lifetime {
+      could_last(record, confirmed, min(time, long_until), time)
+    }
+  }
 }
