@@ -2,12 +2,27 @@
 
 import ./names { RecordId, ServerId, Stage }
 
-pub type Node = coordinator | name_server(ServerId)
+pub type SiteId = Size  // A position in the plan's list of sites.
+pub type MailId = Size  // A message keeps its id each time that it's sent.
+
+pub type Node =
+  | coordinator
+  | name_server(ServerId)
+  | old_machine
+  | new_machine
+  | outside  // Visitors, and other people's mail servers.
 
 pub data Version { record: RecordId, stage: Stage }
 
 pub type Message =
-  | update(List<Version>)               // To a name server: publish these.
+  | update(List<Version>)  // To a name server: publish these.
   | published(ServerId, List<Version>)  // To the coordinator: these, or later ones, are published.
+  | transfer(SiteId, List<MailId>)  // To the new machine: host this site, and deliver this mail.
+  | stored(SiteId, List<MailId>)  // To the old machine: the site and this mail are on disk.
+  | visit(SiteId)  // To a machine: show this site.
+  | page(SiteId)  // To a visitor: here it is.
+  | mail(SiteId, MailId)  // To a machine: deliver this.
+  | accepted(SiteId, MailId)  // To a sender: it's ours now, so stop sending it.
+  | no_such_site(SiteId)  // To a visitor or a sender who came too early.
 
 pub data Envelope { to: Node, message: Message }

@@ -1,0 +1,41 @@
+// The machine that the sites move to. All that it knows is on disk before it replies.
+
+import ./messages { Envelope, MailId, Message, SiteId }
+
+// `seen` finds a repeat without a search of the mailbox.
+type Site { is_installed: Bool = false, mailbox: List<MailId> = [], seen: Set<MailId> = Set() }
+  // No message is delivered twice.
+  claim every id: MailId {
+    @mailbox.count_of(id) == if @seen.has(id) { 1 } else { 0 }
+  }
+
+fn Site.deliver(edit self, id: MailId) {
+  if @seen.add(id) { @mailbox.push(id) }
+}
+
+pub type NewMachine { sites: List<Site> }
+
+pub fn NewMachine.new(site_count: Size) -> NewMachine {
+  NewMachine { sites: List.filled(site_count, Site {}) }
+}
+
+pub fn NewMachine.mailbox(self, site: SiteId) -> [MailId] { @sites[site].mailbox }
+
+pub fn NewMachine.receive(edit self, message: Message) -> List<Envelope> {
+  match message {
+    :transfer(site, mail) => {
+      @sites[site].is_installed = true
+      for id in mail { @sites[site].deliver(id) }
+      [Envelope { to: :old_machine, message: :stored(site, mail) }]
+    }
+    :visit(site) | :mail(site, _) if not @sites[site].is_installed => {
+      [Envelope { to: :outside, message: :no_such_site(site) }]
+    }
+    :visit(site) => [Envelope { to: :outside, message: :page(site) }]
+    :mail(site, id) => {
+      @sites[site].deliver(id)
+      [Envelope { to: :outside, message: :accepted(site, id) }]
+    }
+    else => []
+  }
+}
