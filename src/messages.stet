@@ -17,6 +17,9 @@ pub data Version { record: RecordId, stage: Stage }
 pub type Message =
   | update(List<Version>)  // To a name server: publish these.
   | published(ServerId, List<Version>)  // To the coordinator: these, or later ones, are published.
+  | move(SiteId)  // To the old machine: hand this site over.
+  | moved(SiteId)  // To the coordinator: the new machine has it.
+  | shut_down  // To the old machine: nobody else can be on their way.
   | transfer(SiteId, List<MailId>)  // To the new machine: host this site, and deliver this mail.
   | stored(SiteId, List<MailId>)  // To the old machine: the site and this mail are on disk.
   | visit(SiteId)  // To a machine: show this site.

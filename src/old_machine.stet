@@ -1,0 +1,93 @@
+// The machine that's being given up. It serves each site until the new machine has it, and forwards
+// late arrivals after that.
+
+import ./messages { Envelope, MailId, Message, SiteId }
+import ./times { Seconds, Time }
+
+type Phase =
+  | serving
+  | copying(Time)  // It's still served, and the copy is ready to send at this time.
+  | forwarding
+
+// `held` is the mail that was accepted here, and that the new machine hasn't confirmed. It's the
+// site's mailbox before the move, and a queue after it.
+type Site { copy_time: Seconds, phase: Phase = :serving, held: Set<MailId> = Set() }
+
+fn Site.is_handed_over(self) -> Bool { @phase is :forwarding and @held.is_empty() }
+
+pub type OldMachine { sites: List<Site>, pub readonly is_off: Bool = false }
+  // It's never off while it has a site to serve, or mail to pass on.
+  claim if @is_off {
+    every site in @sites { site.phase is :forwarding and site.held.is_empty() }
+  }
+
+// Takes the time that each site needs to be copied.
+pub fn OldMachine.new(copy_times: [Seconds]) -> OldMachine {
+  OldMachine { sites: copy_times.map(copy_time => Site { copy_time }) }
+}
+
+pub fn OldMachine.is_forwarding(self, site: SiteId) -> Bool { @sites[site].phase is :forwarding }
+pub fn OldMachine.held(self, site: SiteId) -> read Set<MailId> { @sites[site].held }
+
+pub fn OldMachine.receive(edit self, message: Message, now: Time) -> List<Envelope> {
+  // It only goes off when it's told to.
+  claim if @is_off { old @is_off or message is :shut_down }
+
+  if @is_off { return [] }
+
+  match message {
+    :visit(site) if @is_forwarding(site) => [Envelope { to: :new_machine, message }]
+    :visit(site) => [Envelope { to: :outside, message: :page(site) }]
+    :mail(site, id) => {
+      @sites[site].held.add(id)
+      receipt = Envelope { to: :outside, message: :accepted(site, id) }
+      if @is_forwarding(site) { [receipt, transfer(site, [id])] } else { [receipt] }
+    }
+    :move(site) => match @sites[site].phase {
+      :serving => {
+        @sites[site].phase = :copying(now + @sites[site].copy_time)
+        []
+      }
+      :copying(_) => []
+      :forwarding => [Envelope { to: :coordinator, message: :moved(site) }]
+    }
+    :stored(site, mail) => {
+      for id in mail { @sites[site].held.swap_remove(id) }
+      if @is_forwarding(site) { return [] }
+      @sites[site].phase = :forwarding
+      [Envelope { to: :coordinator, message: :moved(site) }]
+    }
+    :shut_down => {
+      @is_off = @sites.all(site => site.is_handed_over())  // If not, it'll be told again.
+      []
+    }
+    else => []
+  }
+}
+
+// Sends whatever the new machine should have, and hasn't confirmed.
+pub fn OldMachine.tick(self, now: Time) -> List<Envelope> {
+  var sent = List<Envelope>()
+  for id, site in @sites {
+    is_due = match site.phase {
+      :serving => false
+      :copying(ready) => ready <= now
+      :forwarding => not site.held.is_empty()
+    }
+
+    if is_due { sent.push(transfer(id, site.held.keys())) }
+  }
+
+  sent
+}
+
+// A crash loses the copies that were under way. All else is on disk.
+pub fn OldMachine.crash(edit self) {
+  for edit site in @sites {
+    if site.phase is :copying(_) { site.phase = :serving }
+  }
+}
+
+fn transfer(site: SiteId, take mail: List<MailId>) -> Envelope {
+  Envelope { to: :new_machine, message: :transfer(site, mail) }
+}

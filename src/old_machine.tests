@@ -1,0 +1,62 @@
+fn replies(edit machine: OldMachine, message: Message, now: Time = 0) -> List<Message> {
+  machine.receive(message, now).map(envelope => envelope.message)
+}
+
+// A machine whose one site has moved.
+fn forwarding_machine() -> OldMachine {
+  var machine = OldMachine([0])
+  _ = machine.receive(:stored(0, []), 0)
+  machine
+}
+
+test "a site is served while it's copied, and its mailbox goes with it" {
+  var machine = OldMachine([100])
+  expect replies(edit machine, :mail(0, 1)) == [:accepted(0, 1)]
+  expect replies(edit machine, :move(0), 10) == []
+  expect replies(edit machine, :move(0), 70) == []
+  expect replies(edit machine, :visit(0)) == [:page(0)]
+  expect machine.tick(109) == []
+  expect machine.tick(110) == [transfer(0, [1])]
+
+  // This one just misses the copy, and follows it.
+  expect replies(edit machine, :mail(0, 2)) == [:accepted(0, 2)]
+  expect replies(edit machine, :stored(0, [1])) == [:moved(0)]
+  expect machine.tick(170) == [transfer(0, [2])]
+  expect replies(edit machine, :move(0)) == [:moved(0)]
+}
+
+test "a crash restarts the copy, and keeps the mail" {
+  var machine = OldMachine([100])
+  _ = machine.receive(:mail(0, 1), 0)
+  _ = machine.receive(:move(0), 0)
+  machine.crash()
+  expect machine.tick(500) == []
+  _ = machine.receive(:move(0), 500)
+  expect machine.tick(599) == [] and machine.tick(600) == [transfer(0, [1])]
+}
+
+test "late arrivals are forwarded, and mail is sent until it's confirmed" {
+  var machine = forwarding_machine()
+  expect machine.receive(:visit(0), 0) == [Envelope { to: :new_machine, message: :visit(0) }]
+  expect replies(edit machine, :mail(0, 1)) == [:accepted(0, 1), :transfer(0, [1])]
+  machine.crash()
+  expect machine.tick(60) == [transfer(0, [1])]
+  expect replies(edit machine, :stored(0, [1])) == []
+  expect machine.tick(120) == []
+}
+
+test "it won't shut down with a site to serve" {
+  var machine = OldMachine([0])
+  _ = machine.receive(:shut_down, 0)
+  expect not machine.is_off
+}
+
+test "it shuts down once its mail is passed on, and accepts no more" {
+  var machine = forwarding_machine()
+  _ = machine.receive(:mail(0, 1), 0)
+  _ = machine.receive(:shut_down, 0)
+  expect not machine.is_off
+  _ = machine.receive(:stored(0, [1]), 0)
+  _ = machine.receive(:shut_down, 0)
+  expect machine.is_off and replies(edit machine, :mail(0, 2)) == []
+}
