@@ -21,7 +21,36 @@ pub fn NewMachine.new(site_count: Size) -> NewMachine {
 
 pub fn NewMachine.mailbox(self, site: SiteId) -> [MailId] { @sites[site].mailbox }
 
+pub spec fn NewMachine.hosts(self, site: SiteId) -> Bool {
+  site < @sites.size and @sites[site].is_installed
+}
+
+pub spec fn NewMachine.has_once(self, site: SiteId, id: MailId) -> Bool {
+  site < @sites.size and @sites[site].mailbox.count_of(id) == 1
+}
+
 pub fn NewMachine.receive(edit self, message: Message) -> List<Envelope> {
+  // It only acknowledges what it has.
+  claim every envelope in result {
+    match envelope.message {
+      :accepted(site, id) => @has_once(site, id)
+      :stored(site, mail) => @hosts(site) and every id in mail { @has_once(site, id) }
+      :moved(_) => false
+      else => true
+    }
+  }
+
+  // It keeps what it has.
+  claim every site: SiteId {
+    if (old self).hosts(site) { @hosts(site) }
+  }
+
+  claim every site: SiteId {
+    every id: MailId {
+      if (old self).has_once(site, id) { @has_once(site, id) }
+    }
+  }
+
   match message {
     :transfer(site, mail) => {
       @sites[site].is_installed = true

@@ -29,7 +29,40 @@ pub fn OldMachine.new(copy_times: [Seconds]) -> OldMachine {
 pub fn OldMachine.is_forwarding(self, site: SiteId) -> Bool { @sites[site].phase is :forwarding }
 pub fn OldMachine.held(self, site: SiteId) -> read Set<MailId> { @sites[site].held }
 
+pub spec fn OldMachine.holds(self, site: SiteId, id: MailId) -> Bool {
+  site < @sites.size and @sites[site].held.has(id)
+}
+
+pub spec fn OldMachine.forwards(self, site: SiteId) -> Bool {
+  site < @sites.size and @sites[site].phase is :forwarding
+}
+
 pub fn OldMachine.receive(edit self, message: Message, now: Time) -> List<Envelope> {
+  // It holds what it accepts, and only says that a site has moved if it's forwarding it.
+  claim every envelope in result {
+    match envelope.message {
+      :accepted(site, id) => @holds(site, id)
+      :moved(site) => @forwards(site)
+      :stored(_, _) => false
+      else => true
+    }
+  }
+
+  // It only lets go of a message or a site when the new machine has stored it.
+  claim every site: SiteId {
+    every id: MailId {
+      if (old self).holds(site, id) and not @holds(site, id) {
+        message is :stored(stored_site, mail) and stored_site == site and mail.has(id)
+      }
+    }
+  }
+
+  claim every site: SiteId {
+    if @forwards(site) and not (old self).forwards(site) {
+      message is :stored(stored_site, _) and stored_site == site
+    }
+  }
+
   // It only goes off when it's told to.
   claim if @is_off { old @is_off or message is :shut_down }
 
@@ -67,6 +100,8 @@ pub fn OldMachine.receive(edit self, message: Message, now: Time) -> List<Envelo
 
 // Sends whatever the new machine should have, and hasn't confirmed.
 pub fn OldMachine.tick(self, now: Time) -> List<Envelope> {
+  claim every envelope in result { envelope.message is :transfer(_, _) }
+
   var sent = List<Envelope>()
   for id, site in @sites {
     is_due = match site.phase {
@@ -83,6 +118,11 @@ pub fn OldMachine.tick(self, now: Time) -> List<Envelope> {
 
 // A crash loses the copies that were under way. All else is on disk.
 pub fn OldMachine.crash(edit self) {
+  claim every site: SiteId {
+    @forwards(site) == (old self).forwards(site)
+      and every id: MailId { @holds(site, id) == (old self).holds(site, id) }
+  }
+
   for edit site in @sites {
     if site.phase is :copying(_) { site.phase = :serving }
   }
