@@ -1,0 +1,162 @@
+// The node that runs the move. All that it knows is on disk, and at each tick it asks again for
+// whatever hasn't been confirmed, so a crash or a lost message only costs time.
+
+import ./ledger { Ledger, Outlook }
+import ./messages { Envelope, Message, SiteId, Version }
+import ./names { RecordId, ServerId, Stage }
+import ./plan { Plan }
+import ./times { Time }
+
+pub type Coordinator {
+  pub readonly plan: Plan,
+  pub readonly sites_behind: List<List<SiteId>>,  // For each record, the sites that rely on it.
+  pub readonly moved: Map<SiteId, Time> = Map(),
+  pub readonly ledger: Ledger = Ledger(),
+}
+
+pub fn Coordinator.new(take plan: Plan) -> Coordinator {
+  var sites_behind = List.filled(plan.names.records.size, List<SiteId>())
+  for id, site in plan.sites {
+    for record in plan.records_of(site) { sites_behind[record].push(id) }
+  }
+
+  Coordinator { plan, sites_behind }
+}
+
+pub fn Coordinator.receive(edit self, message: Message, now: Time) {
+  match message {
+    :published(server, versions) => for version in versions {
+      @ledger.confirm(version.record, server, version.stage, now)
+    }
+    :moved(site) => if not @moved.has(site) { @moved[site] = now }
+    else => {}
+  }
+}
+
+pub fn Coordinator.tick(self, now: Time) -> List<Envelope> {
+  // It orders the shutdown as soon as it's safe, and no sooner.
+  claim result.any(envelope => envelope.message is :shut_down) == @is_safe_to_shut_down(now)
+
+  // It doesn't switch an address until each site that relies on it has moved.
+  claim every envelope in result {
+    if envelope.message is :update(versions) { @are_ready(versions) }
+  }
+
+  var sent = @updates()
+  for id, site in @plan.sites {
+    if site.move_at <= now and not @moved.has(id) {
+      sent.push(Envelope { to: :old_machine, message: :move(id) })
+    }
+  }
+
+  if @may_shut_down(now) {
+    sent.push(Envelope { to: :old_machine, message: :shut_down })
+  }
+
+  sent
+}
+
+// The stage that the record's servers should be publishing by now.
+pub fn Coordinator.wanted(self, record: RecordId) -> Stage {
+  match @plan.names.records[record].kind {
+    :alias(_) => :original  // Its answer is never out of date, however long it's remembered.
+    :address if @sites_behind[record].all(site => @moved.has(site)) => :switched
+    :address | :flat_alias(_) => :shortened
+  }
+}
+
+// One update for each name server that's behind, as far as we know.
+fn Coordinator.updates(self) -> List<Envelope> {
+  claim every envelope in result {
+    envelope.message is :update(versions) and @are_ready(versions)
+  }
+
+  var behind = Map<ServerId, List<Version>>()
+  for id, record in @plan.names.records {
+    stage = @wanted(id)
+    for server in record.servers {
+      if @ledger.confirmed(id, server).stage().is_before(stage) {
+        behind.get_or_insert(server, []).push(Version { record: id, stage })
+      }
+    }
+  }
+
+  behind.map((server, versions) => Envelope {
+    to: :name_server(server),
+    message: :update(versions),
+  })
+}
+
+spec fn Coordinator.are_ready(self, versions: [Version]) -> Bool {
+  every version in versions {
+    if version.stage is :switched {
+      @sites_behind.get(version.record) is some(sites) and every site in sites { @moved.has(site) }
+    }
+  }
+}
+
+// Every site has moved, and nobody who sets out with an old answer could arrive at `now` or later.
+pub spec fn Coordinator.is_safe_to_shut_down(self, now: Time) -> Bool {
+  (every site in 0..@plan.sites.size { @moved.has(site) })
+    and every record in 0..@plan.names.records.size {
+      every sets_out: Int {
+        if sets_out + @plan.network.delay >= now {
+          not @ledger.could_lead_to_old(@plan.names, record, sets_out)
+        }
+      }
+    }
+}
+
+fn Coordinator.may_shut_down(self, now: Time) -> Bool {
+  claim result == @is_safe_to_shut_down(now)
+
+  for site in 0..@plan.sites.size {
+    if not @moved.has(site) { return false }
+  }
+
+  outlooks = @ledger.outlooks(@plan.names)
+
+  // The earliest that someone who's still on the way could have set out.
+  spec earliest = now - @plan.network.delay
+  prove every id in 0..outlooks.size {
+    outlooks[id].covers(earliest) == @ledger.could_lead_to_old(@plan.names, id, earliest)
+  }
+
+  outlooks.all(outlook => @safe_from(outlook) is some(at) and at <= now)
+}
+
+// The first time at which nobody could still arrive by a name that has this outlook.
+pub fn Coordinator.safe_from(self, outlook: Outlook) -> Time? {
+  :ends_with(answer) = outlook else return none
+  answer.expires() + @plan.network.delay + 1
+}
+
+// Returns the outlook that holds up the shutdown longest, or none if there are none. An unconfirmed
+// switch outlasts any expiry, and one that's overdue comes before one that waits for a site to
+// move.
+pub fn Coordinator.delaying(self, outlooks: [Outlook]) -> Outlook? {
+  claim (result is none) == outlooks.is_empty()
+  claim if result is some(last) {
+    outlooks.has(last) and every other in outlooks {
+      every time: Int {
+        if other.covers(time) { last.covers(time) }
+      }
+    }
+  }
+
+  outlooks.max_by(outlook => match outlook {
+    :ends_with(answer) => (0, answer.expires())
+    :unconfirmed(record) => if @last_to_move(record) is some(site) {
+      (1, @plan.sites[site].move_at)
+    } else {
+      (2, 0)
+    }
+  })
+}
+
+// Of the sites that keep this record from being switched, returns the one that's planned last.
+pub fn Coordinator.last_to_move(self, record: RecordId) -> SiteId? {
+  @sites_behind[record]
+    .filter(site => not @moved.has(site))
+    .max_by(site => @plan.sites[site].move_at)
+}

@@ -1,0 +1,30 @@
+// What's to be moved, and the conditions to simulate.
+
+import ./names { Names, RecordId }
+import ./times { Seconds }
+
+// A name server publishes an update `lag` after it arrives.
+pub data Server { name: Text, lag: Seconds }
+
+pub data Site {
+  name: Text,
+  web: List<RecordId>,   // The names that its visitors look up.
+  mail: List<RecordId>,  // The names that people who write to it look up.
+  move_at: Seconds,
+  copy_time: Seconds,
+}
+
+// No message spends longer than `delay` on the way.
+pub data Conditions { delay: Seconds = 5 }
+
+pub data Plan {
+  servers: List<Server> = [],
+  names: Names = Names {},
+  sites: List<Site> = [],
+  network: Conditions = Conditions {},
+}
+
+// Returns each record that the site's names lead through, once, in the plan's order.
+pub fn Plan.records_of(self, site: Site) -> List<RecordId> {
+  Set.of((site.web + site.mail).flat_map(id => @names.chain(id))).into_list().sorted()
+}
