@@ -1,0 +1,82 @@
+import ./times { day, hour }
+
+const start = "name-server ns\naddress a lifetime=1h on=ns\n"
+
+// The message for a plan that goes on from `start` with these lines.
+fn mistake(lines: Str) -> Text {
+  _ = parse(start + lines) catch e { return e.message }
+  "no mistake"
+}
+
+test "a plan is read, with its defaults" {
+  text = """
+    # Comments and blank lines are skipped.
+
+    name-server NS1. lag=4h
+    name-server ns2  # No lag.
+    address Shop.example. lifetime=1d on=ns2,ns1
+    alias www.shop.example to=shop.EXAMPLE lifetime=1h on=ns1
+    flat-alias siopa.example to=www.shop.example lifetime=1m on=ns2
+    site shop web=www.shop.example,siopa.example mail=shop.example move=2d
+    network delay=30s
+    """
+
+  expect parse(text) == Plan {
+    servers: [Server { name: "ns1", lag: 4 * hour }, Server { name: "ns2", lag: 0 }],
+    names: Names {
+      records: [
+        Record {
+          name: "shop.example",
+          kind: :address,
+          lifetime: day,
+          short_lifetime: 300,
+          servers: [1, 0],
+        },
+        Record {
+          name: "www.shop.example",
+          kind: :alias(0),
+          lifetime: hour,
+          short_lifetime: hour,
+          servers: [0],
+        },
+        Record {
+          name: "siopa.example",
+          kind: :flat_alias(1),
+          lifetime: 60,
+          short_lifetime: 60,
+          servers: [1],
+        },
+      ],
+    },
+    sites: [Site { name: "shop", web: [1, 2], mail: [0], move_at: 2 * day, copy_time: 600 }],
+    network: plan.Conditions { delay: 30 },
+  }
+}
+
+test "a name can't point to itself or to a later one, so there are no loops" {
+  expect mistake("alias b to=b lifetime=1h on=ns") == "line 3: the name b isn't declared above"
+  expect mistake("alias A. to=a lifetime=1h on=ns") == "line 3: the name a is declared twice"
+}
+
+test "each mistake is named" {
+  expect mistake("") == "there's no site to move"
+  expect mistake("sight s") == "line 3: a line can't begin with sight"
+  expect mistake("site web=a") == "line 3: site needs a name"
+  expect mistake("site s move=1h") == "line 3: site needs web= or mail="
+  expect mistake("site s web=a") == "line 3: site needs move="
+  expect mistake("site s web=a move=1h cpy=1h") == "line 3: site has no setting cpy="
+  expect mistake("site s web=a web=a") == "line 3: web= is given twice"
+  expect mistake("site s web=a,A") == "line 3: web= repeats a name"
+  expect mistake("site s web=") == "line 3: a name is empty"
+  expect mistake("site s t") == "line 3: expected KEY=VALUE, but found t"
+  expect mistake("site s\u{1b}") == "line 3: a name can't have a comma or a control character"
+  expect mistake("site s web=a move=-1h").starts_with("line 3: move= takes whole seconds")
+  expect mistake("address b lifetime=1m short=2m on=ns")
+    == "line 3: short= is longer than lifetime="
+  expect mistake("address b lifetime=1m on=x") == "line 3: the name server x isn't declared above"
+  expect mistake("alias b to=a,c") == "line 3: to= takes one name"
+  expect mistake("network slow") == "line 3: expected KEY=VALUE, but found slow"
+  expect mistake("network\nnetwork") == "line 4: network is given twice"
+}
+
+test "no text makes it panic" (lines: Text) { _ = mistake(lines) }
