@@ -14,8 +14,11 @@ pub data Site {
   copy_time: Seconds,
 }
 
-// No message spends longer than `delay` on the way.
-pub data Conditions { delay: Seconds = 5 }
+pub type Percent = Int where 0 <= it <= 100
+
+// The network loses and repeats a share of the messages. None spends longer than `delay` on the
+// way.
+pub data Conditions { delay: Seconds = 5, lose: Percent = 0, repeat: Percent = 0 }
 
 pub data Plan {
   servers: List<Server> = [],

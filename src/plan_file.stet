@@ -114,5 +114,9 @@ fn Reader.add_site(edit self, edit line: Line) {
 fn Reader.set_network(edit self, edit line: Line) {
   if @network is not none { fail Mistake { message: "network is given twice" } }
   usual = plan.Conditions {}
-  @network = plan.Conditions { delay: line.length("delay", usual.delay) }
+  @network = plan.Conditions {
+    delay: line.length("delay", usual.delay),
+    lose: line.percent("lose", usual.lose),
+    repeat: line.percent("repeat", usual.repeat),
+  }
 }

@@ -18,7 +18,7 @@ test "a plan is read, with its defaults" {
     alias www.shop.example to=shop.EXAMPLE lifetime=1h on=ns1
     flat-alias siopa.example to=www.shop.example lifetime=1m on=ns2
     site shop web=www.shop.example,siopa.example mail=shop.example move=2d
-    network delay=30s
+    network delay=30s lose=15%
     """
 
   expect parse(text) == Plan {
@@ -49,7 +49,7 @@ test "a plan is read, with its defaults" {
       ],
     },
     sites: [Site { name: "shop", web: [1, 2], mail: [0], move_at: 2 * day, copy_time: 600 }],
-    network: plan.Conditions { delay: 30 },
+    network: plan.Conditions { delay: 30, lose: 15 },
   }
 }
 
@@ -76,6 +76,7 @@ test "each mistake is named" {
   expect mistake("address b lifetime=1m on=x") == "line 3: the name server x isn't declared above"
   expect mistake("alias b to=a,c") == "line 3: to= takes one name"
   expect mistake("network slow") == "line 3: expected KEY=VALUE, but found slow"
+  expect mistake("network lose=101%") == "line 3: lose= takes a whole percentage, from 0% to 100%"
   expect mistake("network\nnetwork") == "line 4: network is given twice"
 }
 

@@ -1,5 +1,6 @@
 // One line of a plan file, such as `address shop.example lifetime=1d on=ns1,ns2`.
 
+import ./plan { Percent }
 import ./times { Seconds }
 
 // What's wrong with a line, in words for the plan's author.
@@ -52,6 +53,17 @@ pub fn Line.length(edit self, key: Str, default: Seconds? = none) -> Seconds {
   times.parse(@text(key)) else fail Mistake {
     message: "{key}= takes whole seconds, as in 90s, 1h30m or 2d, up to {times.longest}s",
   }
+}
+
+pub fn Line.percent(edit self, key: Str, default: Percent) -> Percent {
+  if not @has(key) { return default }
+
+  text = @text(key)
+  if text.strip_suffix("%")?.to_int() is some(number) and Percent.of(number) is some(percent) {
+    return percent
+  }
+
+  fail Mistake { message: "{key}= takes a whole percentage, from 0% to 100%" }
 }
 
 // Fails if any part of the line hasn't been read.
