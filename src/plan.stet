@@ -1,5 +1,6 @@
 // What's to be moved, and the conditions to simulate.
 
+import ./messages { Node }
 import ./names { Names, RecordId }
 import ./times { Seconds }
 
@@ -20,11 +21,19 @@ pub type Percent = Int where 0 <= it <= 100
 // way.
 pub data Conditions { delay: Seconds = 5, lose: Percent = 0, repeat: Percent = 0 }
 
+pub type Fault =
+  | crash  // The node does nothing, and loses what it hadn't saved.
+  | cut    // The node runs, and still answers lookups, but all messages to it and from it are lost.
+
+// An outage with no length never ends.
+pub data Outage { fault: Fault, node: Node, at: Seconds, length: Seconds? }
+
 pub data Plan {
   servers: List<Server> = [],
   names: Names = Names {},
   sites: List<Site> = [],
   network: Conditions = Conditions {},
+  outages: List<Outage> = [],
 }
 
 // Returns each record that the site's names lead through, once, in the plan's order.

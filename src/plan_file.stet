@@ -1,7 +1,8 @@
 // Reads a plan from text. README.md has the format.
 
+import ./messages { Node }
 import ./names { Kind, Names, Publishers, Record }
-import ./plan { Plan, Server, Site }
+import ./plan { Fault, Outage, Plan, Server, Site }
 import ./plan_line { Line, Mistake }
 import ./times { minute }
 
@@ -20,6 +21,7 @@ pub fn parse(text: Str) -> Plan {
     names: Names { records: reader.records },
     sites: reader.sites,
     network: reader.network else plan.Conditions {},
+    outages: reader.outages,
   }
 }
 
@@ -45,6 +47,7 @@ type Reader {
   records: List<Record> = [],
   sites: List<Site> = [],
   network: plan.Conditions? = none,
+  outages: List<Outage> = [],
   server_ids: Declared = Declared { noun: "name server" },
   record_ids: Declared = Declared { noun: "name" },
   site_ids: Declared = Declared { noun: "site" },
@@ -59,6 +62,8 @@ fn Reader.add(edit self, text: Str) {
     "flat-alias" => @add_record(edit line, :flat_alias(@target(edit line)))
     "site" => @add_site(edit line)
     "network" => @set_network(edit line)
+    "crash" => @add_outage(edit line, :crash)
+    "cut" => @add_outage(edit line, :cut)
     else => fail Mistake { message: "a line can't begin with {line.keyword}" }
   }
 
@@ -67,6 +72,7 @@ fn Reader.add(edit self, text: Str) {
 
 fn Reader.add_server(edit self, edit line: Line) {
   name = line.name()
+  if built_in_node(name) is not none { fail Mistake { message: "{name} is another node's name" } }
   @server_ids.add(name)
   @servers.push(Server { name, lag: line.length("lag", 0) })
 }
@@ -119,4 +125,21 @@ fn Reader.set_network(edit self, edit line: Line) {
     lose: line.percent("lose", usual.lose),
     repeat: line.percent("repeat", usual.repeat),
   }
+}
+
+fn Reader.add_outage(edit self, edit line: Line, fault: Fault) {
+  name = line.name()
+  @outages.push(Outage {
+    fault,
+    node: built_in_node(name) else :name_server(@server_ids.find(name)),
+    at: line.length("at"),
+    length: if line.has("for") { line.length("for") } else { none },
+  })
+}
+
+table built_in_node(name: Str) -> Node? {
+  "coordinator" => :coordinator
+  "old-machine" => :old_machine
+  "new-machine" => :new_machine
+  else          => none
 }
