@@ -1,0 +1,106 @@
+// Runs every node on the simulated network, one event at a time.
+
+import random
+import ./coordinator { Coordinator }
+import ./messages { Envelope, Node }
+import ./name_server { NameServer }
+import ./network { Network }
+import ./new_machine { NewMachine }
+import ./old_machine { OldMachine }
+import ./outages { Outages }
+import ./plan { Plan }
+import ./times { Time }
+
+// How often each node looks for work that's due, and repeats what hasn't been confirmed.
+pub const tick_length = times.minute
+
+pub type Simulation {
+  pub readonly coordinator: Coordinator,
+  pub readonly servers: List<NameServer>,
+  pub readonly old_machine: OldMachine,
+  pub readonly new_machine: NewMachine,
+  pub readonly network: Network,
+  outages: Outages,
+  next_tick: Time = 0,
+  pub readonly now: Time = 0,
+  pub readonly shut_down_at: Time? = none,
+}
+
+pub fn Simulation.new(plan: Plan, seed: u64) -> Simulation {
+  Simulation {
+    coordinator: Coordinator(plan),
+    servers: List.filled_by(plan.servers.size, id => NameServer(id, plan.servers[id].lag)),
+    old_machine: OldMachine(plan.sites.map(site => site.copy_time)),
+    new_machine: NewMachine(plan.sites.size),
+    network: Network(plan.network, random.stream(seed, 0)),
+    outages: Outages(plan.outages),
+  }
+}
+
+// Runs until the old machine is off, or until `limit`.
+pub fn Simulation.run(edit self, limit: Time) {
+  while @step(limit) {}
+}
+
+// Handles the next event. Returns false if there's none left.
+pub fn Simulation.step(edit self, limit: Time) -> Bool {
+  if @shut_down_at is not none { return false }
+
+  if @deliver_by(min(@next_tick, limit)) { return true }
+  if @next_tick > limit { return false }
+  @tick()
+  true
+}
+
+fn Simulation.advance(edit self, now: Time) {
+  @now = now
+  for node in @outages.advance(now) {
+    match node {
+      :name_server(id) => @servers[id].crash()
+      :old_machine => @old_machine.crash()
+      :coordinator | :new_machine | :outside => {}  // These keep nothing that isn't on disk.
+    }
+  }
+}
+
+fn Simulation.tick(edit self) {
+  @advance(@next_tick)
+  @next_tick += tick_length
+  if @outages.is_up(:coordinator) { @send(:coordinator, @coordinator.tick(@now)) }
+  if @outages.is_up(:old_machine) { @send(:old_machine, @old_machine.tick(@now)) }
+  for id in 0..@servers.size {
+    if @outages.is_up(:name_server(id)) {
+      confirmations = @servers[id].tick(@now)
+      @send(:name_server(id), confirmations)
+    }
+  }
+}
+
+// Returns false if no packet arrives by `limit`.
+fn Simulation.deliver_by(edit self, limit: Time) -> Bool {
+  packet = @network.next_by(limit) else return false
+  @advance(packet.arrives)
+  if @outages.is_connected(packet.envelope.to) { @deliver(packet.envelope) }
+  true
+}
+
+fn Simulation.deliver(edit self, envelope: Envelope) {
+  replies: List<Envelope> = match envelope.to {
+    :coordinator => {
+      @coordinator.receive(envelope.message, @now)
+      []
+    }
+    :name_server(id) => @servers[id].receive(envelope.message, @now)
+    :old_machine => @old_machine.receive(envelope.message, @now)
+    :new_machine => @new_machine.receive(envelope.message)
+    :outside => []
+  }
+
+  @send(envelope.to, replies)
+  if @old_machine.is_off and @shut_down_at is none { @shut_down_at = @now }
+}
+
+fn Simulation.send(edit self, from: Node, take envelopes: List<Envelope>) {
+  if not @outages.is_connected(from) { return }
+  for envelope in take envelopes { @network.send(envelope, @now) }
+}

@@ -1,0 +1,48 @@
+import ./plan_file
+import ./times { day, hour, minute }
+
+// With no delay on the network, the times can be worked out by hand.
+const bakery = """
+  network delay=0s
+  name-server quick
+  name-server slow lag=2h
+  address bakery.example lifetime=1d on=quick,slow
+  site bakery web=bakery.example mail=bakery.example move=3d copy=30m
+  """
+
+fn run_plan(text: Str) -> Simulation {
+  var simulation = Simulation(plan_file.parse(text), 1)
+  simulation.run(30 * day)
+  simulation
+}
+
+fn shutdown_with(lines: Str) -> Time? { run_plan("{bakery}\n{lines}").shut_down_at }
+
+// The copy, a tick to order the switch, the slow server, the short lifetime, and one more tick.
+const after_move = 30 * minute + minute + 2 * hour + 5 * minute + minute
+
+test "with time to prepare, only the short lifetime follows the switch" {
+  expect shutdown_with("") == 3 * day + after_move
+}
+
+test "a hurried move waits for the answers from before the lifetime was shortened" {
+  expect run_plan(bakery.replace("move=3d", "move=1h")).shut_down_at == 2 * hour + day + minute
+}
+
+test "a crash loses the update that a name server was sitting on" {
+  expect shutdown_with("crash slow at=3d1h31m for=1s") == 3 * day + after_move + hour + minute
+}
+
+test "a name server that missed the shortening gave the long lifetime until its switch" {
+  expect shutdown_with("cut slow at=0s for=4d") == 4 * day + 2 * hour + day + minute
+}
+
+test "a name server that never confirms keeps the old machine running" {
+  expect shutdown_with("{each("crash", "cut")} slow at=1d") is none
+}
+
+test "the move carries on after any other node's outage" {
+  outage = "{each("crash", "cut")} {each("coordinator", "old-machine")} at=2d for=2d"
+  expect shutdown_with(outage) == 4 * day + after_move
+  expect shutdown_with("crash new-machine at=2d for=2d") == 4 * day + after_move - 30 * minute
+}
