@@ -2,7 +2,7 @@
 
 import ./messages { Node }
 import ./names { Names, RecordId }
-import ./times { Seconds }
+import ./times { Seconds, hour, minute }
 
 // A name server publishes an update `lag` after it arrives.
 pub data Server { name: Text, lag: Seconds }
@@ -21,6 +21,11 @@ pub type Percent = Int where 0 <= it <= 100
 // way.
 pub data Conditions { delay: Seconds = 5, lose: Percent = 0, repeat: Percent = 0 }
 
+pub type Gap = Seconds where it > 0
+
+// The average time between one site's visits, and between its messages.
+pub data Traffic { visit_gap: Gap = 10 * minute, mail_gap: Gap = hour }
+
 pub type Fault =
   | crash  // The node does nothing, and loses what it hadn't saved.
   | cut    // The node runs, and still answers lookups, but all messages to it and from it are lost.
@@ -33,6 +38,7 @@ pub data Plan {
   names: Names = Names {},
   sites: List<Site> = [],
   network: Conditions = Conditions {},
+  traffic: Traffic = Traffic {},
   outages: List<Outage> = [],
 }
 

@@ -21,6 +21,7 @@ pub fn parse(text: Str) -> Plan {
     names: Names { records: reader.records },
     sites: reader.sites,
     network: reader.network else plan.Conditions {},
+    traffic: reader.traffic else plan.Traffic {},
     outages: reader.outages,
   }
 }
@@ -47,6 +48,7 @@ type Reader {
   records: List<Record> = [],
   sites: List<Site> = [],
   network: plan.Conditions? = none,
+  traffic: plan.Traffic? = none,
   outages: List<Outage> = [],
   server_ids: Declared = Declared { noun: "name server" },
   record_ids: Declared = Declared { noun: "name" },
@@ -62,6 +64,7 @@ fn Reader.add(edit self, text: Str) {
     "flat-alias" => @add_record(edit line, :flat_alias(@target(edit line)))
     "site" => @add_site(edit line)
     "network" => @set_network(edit line)
+    "traffic" => @set_traffic(edit line)
     "crash" => @add_outage(edit line, :crash)
     "cut" => @add_outage(edit line, :cut)
     else => fail Mistake { message: "a line can't begin with {line.keyword}" }
@@ -124,6 +127,15 @@ fn Reader.set_network(edit self, edit line: Line) {
     delay: line.length("delay", usual.delay),
     lose: line.percent("lose", usual.lose),
     repeat: line.percent("repeat", usual.repeat),
+  }
+}
+
+fn Reader.set_traffic(edit self, edit line: Line) {
+  if @traffic is not none { fail Mistake { message: "traffic is given twice" } }
+  usual = plan.Traffic {}
+  @traffic = plan.Traffic {
+    visit_gap: line.gap("visit-every", usual.visit_gap),
+    mail_gap: line.gap("mail-every", usual.mail_gap),
   }
 }
 

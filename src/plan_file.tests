@@ -19,6 +19,7 @@ test "a plan is read, with its defaults" {
     flat-alias siopa.example to=www.shop.example lifetime=1m on=ns2
     site shop web=www.shop.example,siopa.example mail=shop.example move=2d
     network delay=30s lose=15%
+    traffic mail-every=2h
     crash old-machine at=1h for=5m
     cut ns2 at=1d
     """
@@ -52,6 +53,7 @@ test "a plan is read, with its defaults" {
     },
     sites: [Site { name: "shop", web: [1, 2], mail: [0], move_at: 2 * day, copy_time: 600 }],
     network: plan.Conditions { delay: 30, lose: 15 },
+    traffic: plan.Traffic { mail_gap: 2 * hour },
     outages: [
       Outage { fault: :crash, node: :old_machine, at: hour, length: 300 },
       Outage { fault: :cut, node: :name_server(1), at: day, length: none },
@@ -83,6 +85,7 @@ test "each mistake is named" {
   expect mistake("alias b to=a,c") == "line 3: to= takes one name"
   expect mistake("network slow") == "line 3: expected KEY=VALUE, but found slow"
   expect mistake("network lose=101%") == "line 3: lose= takes a whole percentage, from 0% to 100%"
+  expect mistake("traffic visit-every=0s") == "line 3: visit-every= has to be 1s or more"
   expect mistake("crash a at=1h") == "line 3: the name server a isn't declared above"
   expect mistake("name-server coordinator") == "line 3: coordinator is another node's name"
   expect mistake("network\nnetwork") == "line 4: network is given twice"

@@ -1,6 +1,6 @@
 // One line of a plan file, such as `address shop.example lifetime=1d on=ns1,ns2`.
 
-import ./plan { Percent }
+import ./plan { Gap, Percent }
 import ./times { Seconds }
 
 // What's wrong with a line, in words for the plan's author.
@@ -53,6 +53,10 @@ pub fn Line.length(edit self, key: Str, default: Seconds? = none) -> Seconds {
   times.parse(@text(key)) else fail Mistake {
     message: "{key}= takes whole seconds, as in 90s, 1h30m or 2d, up to {times.longest}s",
   }
+}
+
+pub fn Line.gap(edit self, key: Str, default: Gap) -> Gap {
+  Gap.of(@length(key, default)) else fail Mistake { message: "{key}= has to be 1s or more" }
 }
 
 pub fn Line.percent(edit self, key: Str, default: Percent) -> Percent {

@@ -8,6 +8,7 @@ import ./network { Network }
 import ./new_machine { NewMachine }
 import ./old_machine { OldMachine }
 import ./outages { Outages }
+import ./outside { Outside }
 import ./plan { Plan }
 import ./times { Time }
 
@@ -19,6 +20,7 @@ pub type Simulation {
   pub readonly servers: List<NameServer>,
   pub readonly old_machine: OldMachine,
   pub readonly new_machine: NewMachine,
+  pub readonly outside: Outside,
   pub readonly network: Network,
   outages: Outages,
   next_tick: Time = 0,
@@ -27,11 +29,15 @@ pub type Simulation {
 }
 
 pub fn Simulation.new(plan: Plan, seed: u64) -> Simulation {
+  servers = List.filled_by(plan.servers.size, id => NameServer(id, plan.servers[id].lag))
+  var outside = Outside(plan, random.stream(seed, 1), random.stream(seed, 2))
+  outside.look_up_everything(servers)
   Simulation {
     coordinator: Coordinator(plan),
-    servers: List.filled_by(plan.servers.size, id => NameServer(id, plan.servers[id].lag)),
+    servers,
     old_machine: OldMachine(plan.sites.map(site => site.copy_time)),
     new_machine: NewMachine(plan.sites.size),
+    outside,
     network: Network(plan.network, random.stream(seed, 0)),
     outages: Outages(plan.outages),
   }
@@ -46,9 +52,12 @@ pub fn Simulation.run(edit self, limit: Time) {
 pub fn Simulation.step(edit self, limit: Time) -> Bool {
   if @shut_down_at is not none { return false }
 
-  if @deliver_by(min(@next_tick, limit)) { return true }
-  if @next_tick > limit { return false }
-  @tick()
+  next = min(@next_tick, @outside.next_time() else @next_tick)
+  if @deliver_by(min(next, limit)) { return true }
+  if next > limit { return false }
+
+  @advance(next)
+  if next == @next_tick { @tick() } else { @act_outside() }
   true
 }
 
@@ -64,7 +73,6 @@ fn Simulation.advance(edit self, now: Time) {
 }
 
 fn Simulation.tick(edit self) {
-  @advance(@next_tick)
   @next_tick += tick_length
   if @outages.is_up(:coordinator) { @send(:coordinator, @coordinator.tick(@now)) }
   if @outages.is_up(:old_machine) { @send(:old_machine, @old_machine.tick(@now)) }
@@ -74,6 +82,11 @@ fn Simulation.tick(edit self) {
       @send(:name_server(id), confirmations)
     }
   }
+}
+
+fn Simulation.act_outside(edit self) {
+  request = @outside.act(@servers, id => @outages.is_up(:name_server(id)))
+  if request is some(envelope) { @send(:outside, [envelope]) }
 }
 
 // Returns false if no packet arrives by `limit`.
@@ -93,7 +106,10 @@ fn Simulation.deliver(edit self, envelope: Envelope) {
     :name_server(id) => @servers[id].receive(envelope.message, @now)
     :old_machine => @old_machine.receive(envelope.message, @now)
     :new_machine => @new_machine.receive(envelope.message)
-    :outside => []
+    :outside => {
+      @outside.receive(envelope.message)
+      []
+    }
   }
 
   @send(envelope.to, replies)

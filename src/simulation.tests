@@ -46,3 +46,11 @@ test "the move carries on after any other node's outage" {
   expect shutdown_with(outage) == 4 * day + after_move
   expect shutdown_with("crash new-machine at=2d for=2d") == 4 * day + after_move - 30 * minute
 }
+
+test "with no faults, each visitor gets a page and each message reaches the new mailbox" {
+  simulation = run_plan(bakery)
+  outside = simulation.outside
+  expect outside.visits > 400 and outside.pages == outside.visits
+  expect outside.written > 60
+  expect simulation.new_machine.mailbox(0).sorted() == List.filled_by(outside.written, id => id)
+}
