@@ -2,6 +2,7 @@
 
 import random
 import ./coordinator { Coordinator }
+import ./history { History }
 import ./messages { Envelope, Node }
 import ./name_server { NameServer }
 import ./network { Network }
@@ -22,6 +23,7 @@ pub type Simulation {
   pub readonly new_machine: NewMachine,
   pub readonly outside: Outside,
   pub readonly network: Network,
+  pub readonly history: History,
   outages: Outages,
   next_tick: Time = 0,
   pub readonly now: Time = 0,
@@ -39,6 +41,7 @@ pub fn Simulation.new(plan: Plan, seed: u64) -> Simulation {
     new_machine: NewMachine(plan.sites.size),
     outside,
     network: Network(plan.network, random.stream(seed, 0)),
+    history: History(plan.sites.size),
     outages: Outages(plan.outages),
   }
 }
@@ -50,7 +53,8 @@ pub fn Simulation.run(edit self, limit: Time) {
 
 // Handles the next event. Returns false if there's none left.
 pub fn Simulation.step(edit self, limit: Time) -> Bool {
-  if @shut_down_at is not none { return false }
+  // Whatever is still on the network lands, which shows whether anyone was left stranded.
+  if @shut_down_at is not none { return @deliver_by(Int.max_value()) }
 
   next = min(@next_tick, @outside.next_time() else @next_tick)
   if @deliver_by(min(next, limit)) { return true }
@@ -112,6 +116,7 @@ fn Simulation.deliver(edit self, envelope: Envelope) {
     }
   }
 
+  @history.note(envelope, replies, @now)
   @send(envelope.to, replies)
   if @old_machine.is_off and @shut_down_at is none { @shut_down_at = @now }
 }

@@ -1,3 +1,4 @@
+import ./audit { Audit }
 import ./plan_file
 import ./times { day, hour, minute }
 
@@ -53,4 +54,33 @@ test "with no faults, each visitor gets a page and each message reaches the new 
   expect outside.visits > 400 and outside.pages == outside.visits
   expect outside.written > 60
   expect simulation.new_machine.mailbox(0).sorted() == List.filled_by(outside.written, id => id)
+}
+
+// The nodes never do harm, so these tests forge messages to see that the audit would notice.
+fn hurried_bakery_at(now: Time) -> Simulation {
+  text = bakery.replace("move=3d", "move=1h").replace("delay=0s", "delay=5m")
+  var simulation = Simulation(plan_file.parse(text), 1)
+  simulation.run(now)
+  simulation
+}
+
+test "the audit notices a shutdown that comes too soon" {
+  var simulation = hurried_bakery_at(10 * hour)
+  expect not Audit.of(simulation).found_harm() and simulation.history.sites[0].late_visits > 0
+
+  simulation.deliver(Envelope { to: :old_machine, message: :shut_down })
+  simulation.send(:outside, [Envelope { to: :old_machine, message: :visit(0) }])
+  simulation.run(30 * day)
+  audit = Audit.of(simulation)
+  expect audit.old_answers == 12 and audit.stranded >= 1 and audit.found_harm()
+}
+
+test "the audit notices a lost message, and a visitor who came too early" {
+  var simulation = hurried_bakery_at(0)
+  simulation.deliver(Envelope { to: :old_machine, message: :mail(0, 99) })
+  expect Audit.of(simulation) == Audit { accepted: 1, held: 1 }
+
+  simulation.deliver(Envelope { to: :old_machine, message: :stored(0, [99]) })
+  simulation.deliver(Envelope { to: :new_machine, message: :visit(0) })
+  expect Audit.of(simulation) == Audit { accepted: 1, lost: 1, too_early: 1 }
 }
