@@ -1,0 +1,45 @@
+import ./plan_file
+import ./times { day, hour }
+
+const text = """
+  network delay=0s
+  traffic visit-every=9d
+  name-server ns lag=1h
+  name-server unrelated
+  address host lifetime=1d on=ns
+  alias www to=host lifetime=7d on=ns
+  site shop web=www move=2h
+  crash unrelated at=1h
+  cut ns at=5h
+  crash new-machine at=9h for=90s
+  """
+
+fn lines_at(limit: Time, plan_text: Str) -> List<Text> {
+  var run = Simulation(plan_file.parse(plan_text), 1)
+  run.run(limit)
+  outlooks = run.coordinator.ledger.outlooks(run.coordinator.plan.names)
+  events(run, 0, outlooks, limit).map(event => "{times.time_text(event.at)} {event.text}")
+}
+
+test "a timeline has the site's own events in order, and the expiry to come" {
+  expect lines_at(6 * hour, text) == [
+    "day 0 01:00:00 ns confirms that host is shortened from 1d to 5m",
+    "day 0 02:00:00 copying begins",
+    "day 0 02:10:00 the site is on the new machine, and forwarding begins",
+    "day 0 03:11:00 ns confirms that host is switched",
+    "day 0 05:00:00 ns is cut off, for good",
+    "day 1 01:00:00 the last old answer for host will expire",
+  ]
+
+  expect lines_at(2 * day, text).last_items(2) == [
+    "day 0 09:00:00 the new machine crashes, for 1m30s",
+    "day 1 01:00:00 the last old answer for host expires",
+  ]
+}
+
+test "late arrivals are counted from the handover" {
+  // A visit in each second from 02:10:00 to 02:11:00.
+  busy = text.replace("visit-every=9d", "visit-every=1s")
+  expect lines_at(2 * hour + 660, busy).last()
+    == "day 0 02:11:00 the latest arrival is forwarded, making 61 visits and 0 messages"
+}
