@@ -28,6 +28,7 @@ pub fn OldMachine.new(copy_times: [Seconds]) -> OldMachine {
 
 pub fn OldMachine.is_forwarding(self, site: SiteId) -> Bool { @sites[site].phase is :forwarding }
 pub fn OldMachine.held(self, site: SiteId) -> read Set<MailId> { @sites[site].held }
+pub fn OldMachine.holds_mail(self) -> Bool { @sites.any(site => not site.held.is_empty()) }
 
 pub spec fn OldMachine.holds(self, site: SiteId, id: MailId) -> Bool {
   site < @sites.size and @sites[site].held.has(id)

@@ -31,7 +31,10 @@ fn move_events(run: Simulation, site: SiteId) -> List<Event> {
   if history.last_late_arrival is some(at) {
     visits = history.late_visits.with_noun("visit", "visits")
     mail = history.late_mail.size.with_noun("message", "messages")
-    events.push(Event { at, text: "the latest arrival is forwarded, making {visits} and {mail}" })
+    events.push(Event {
+      at,
+      text: "the latest arrival to be forwarded ({visits} and {mail} in all)",
+    })
   }
 
   events

@@ -41,5 +41,5 @@ test "late arrivals are counted from the handover" {
   // A visit in each second from 02:10:00 to 02:11:00.
   busy = text.replace("visit-every=9d", "visit-every=1s")
   expect lines_at(2 * hour + 660, busy).last()
-    == "day 0 02:11:00 the latest arrival is forwarded, making 61 visits and 0 messages"
+    == "day 0 02:11:00 the latest arrival to be forwarded (61 visits and 0 messages in all)"
 }

@@ -1,0 +1,75 @@
+// The command's output: each site's timeline, the totals, and when the old machine can stop.
+
+import ./audit { Audit }
+import ./delay
+import ./ledger { Outlook }
+import ./simulation { Simulation }
+import ./timeline
+import ./times { Time, time_text }
+
+// `limit` is the time that the run was allowed.
+pub fn text(run: Simulation, audit: Audit, limit: Time) -> Text {
+  plan = run.coordinator.plan
+  outlooks = run.coordinator.ledger.outlooks(plan.names)
+  end = run.shut_down_at else limit
+  var out = ""
+  for id, site in plan.sites {
+    out.add("{site.name}\n")
+    for event in timeline.events(run, id, outlooks, end) {
+      out.add("  {time_text(event.at)}  {event.text}\n")
+    }
+
+    last = last_of(run, plan.records_of(site).map(record => outlooks[record]))
+    blamed = delay.explain(run.coordinator, last, outlooks).record
+    out.add("  {forwarding(run, last)}, because of {blamed}.\n\n")
+  }
+
+  out + totals(run, audit) + "\n" + verdict(run, outlooks, end)
+}
+
+fn last_of(run: Simulation, outlooks: [Outlook]) -> Outlook {
+  run.coordinator.delaying(outlooks) else panic("each site has a name")
+}
+
+fn forwarding(run: Simulation, last: Outlook) -> Text {
+  at = run.coordinator.safe_from(last) else return "Forwarding has no safe end yet"
+  "Forwarding can safely stop at {time_text(at)}"
+}
+
+fn totals(run: Simulation, audit: Audit) -> Text {
+  network = run.network
+  var out = """
+    Network: {network.sent} sent, {network.lost} lost, {network.repeated} repeated.
+    Visits: {run.outside.visits} made, {run.outside.pages} pages received.
+    Mail: {run.outside.written} written, {audit.accepted} accepted, {audit.delivered} delivered once on the new machine, {audit.held} still on the old one.
+
+    """
+
+  if audit.found_harm() { out.add("This run did harm, which is a bug: {audit}\n") }
+  out
+}
+
+fn verdict(run: Simulation, outlooks: [Outlook], end: Time) -> Text {
+  last = last_of(run, outlooks)
+  cause = delay.explain(run.coordinator, last, outlooks)
+  var out = "Record delaying shutdown: {cause.record}\n"
+  for reason in cause.reasons { out.add("  {reason}\n") }
+  out.add("{forwarding(run, last)}.\n")
+  if run.shut_down_at is not none {
+    return "{out}The old machine shut down at {time_text(end)}.\n"
+  }
+
+  out.add("The old machine has not shut down by {time_text(end)}.\n")
+  if run.coordinator.safe_from(last) is some(at) and at <= end {
+    has_mail = run.old_machine.holds_mail()
+    out.add(
+      if has_mail {
+        "  It still has mail to pass on.\n"
+      } else {
+        "  It's waiting for the coordinator's order.\n"
+      }
+    )
+  }
+
+  out
+}

@@ -1,0 +1,26 @@
+#!/bin/sh
+# Runs the built program on a full server, and on a very long chain of names.
+set -e
+
+awk 'BEGIN {
+  print "network lose=10% repeat=2%"
+  print "name-server ns1\nname-server ns2 lag=4h"
+  print "crash old-machine at=1d for=2h\ncut ns2 at=1d for=1d"
+  print "address shared lifetime=1d on=ns1,ns2"
+  for (n = 0; n < 1000; n++) {
+    print "flat-alias s" n " to=shared lifetime=1h on=ns1,ns2"
+    print "alias www.s" n " to=s" n " lifetime=1d on=ns1,ns2"
+    print "address mail.s" n " lifetime=1d on=ns1,ns2"
+    print "site s" n " web=www.s" n " mail=mail.s" n " move=" 2 * n "m"
+  }
+}' > full.plan
+"$PROGRAM" full.plan > out
+[ "$(grep -c '^  Forwarding can safely stop' out)" = 1000 ]
+
+awk 'BEGIN {
+  print "name-server ns\naddress n0 lifetime=1s on=ns"
+  for (n = 1; n <= 20000; n++) print "flat-alias n" n " to=n" n - 1 " lifetime=1s on=ns"
+  print "site deep web=n20000 move=0s"
+}' > chain.plan
+"$PROGRAM" chain.plan > out
+grep -qx 'Record delaying shutdown: n20000' out
