@@ -10,7 +10,14 @@ pub data Confirmed { shortened: Time? = none, switched: Time? = none }
 
 pub type Ledger { entries: Map<(RecordId, ServerId), Confirmed> = Map() }
 
-pub fn Ledger.new() -> Ledger { Ledger {} }
+pub fn Ledger.new() -> Ledger {
+  // Nothing counts as confirmed until it is.
+  claim every id: RecordId {
+    every server: ServerId { result.confirmed(id, server) == Confirmed {} }
+  }
+
+  Ledger {}
+}
 
 pub fn Ledger.confirmed(self, record: RecordId, server: ServerId) -> Confirmed {
   @entries.get((record, server)) else Confirmed {}

@@ -23,7 +23,11 @@ pub data Record {
 // The versions that a record goes through on each of its servers, in order.
 pub type Stage = original | shortened | switched
 
-pub fn Stage.is_before(self, other: Stage) -> Bool { Int(self) < Int(other) }
+pub fn Stage.is_before(self, other: Stage) -> Bool {
+  claim result == (self != other and (self is :original or other is :switched))
+
+  Int(self) < Int(other)
+}
 
 pub fn Record.target(self) -> RecordId? {
   match @kind {
