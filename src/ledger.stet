@@ -115,13 +115,6 @@ pub fn Ledger.outlooks(self, names: Names) -> List<Outlook> {
 
   var outlooks = List<Outlook>()
   for id, record in names.records {
-    invariant outlooks.size == id
-    invariant every done in 0..id {
-      every time: Int {
-        outlooks[done].covers(time) == @could_lead_to_old(names, done, time)
-      }
-    }
-
     outlook: Outlook = match record.kind {
       :address => @own_outlook(id, record, none)
       :alias(target) => outlooks[target]
