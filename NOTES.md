@@ -16,3 +16,26 @@
 4. No message is delivered twice.
 5. Nobody is sent to the new machine before their site is there.
 6. I don't pay for the old machine longer than I must, and I'm told which record is to blame.
+
+## Other rules
+- Lifetimes are shortened at the start of the run, and aren't restored. A site moves at its planned
+  time even if the shortening isn't confirmed.
+- An address that several sites share is switched once the last of them has moved. One that no site
+  uses is switched at once, and its old answers still delay the shutdown.
+- A server's change counts from when the coordinator hears of it, and timelines show that time.
+- An answer may be used up to and including the last second of its lifetime. Forwarding lasts for
+  the network's `delay` beyond that, for whoever is still on the way.
+- The old machine forwards every moved site until it shuts down, even past that site's safe time.
+- If several records delay the shutdown, the report names an overdue switch first, then the address
+  whose site moves last, and then the last answer to expire. Of equals, it names the first declared.
+- A `lifetime` under five minutes is its own default for `short`. No time may exceed 2^31 - 1
+  seconds, which is DNS's limit.
+- Names ignore ASCII case and a final dot. Each name has one record, so a domain whose mail goes
+  elsewhere than its website is written with its mail host's name in `mail=`.
+- Nodes do what's due, and repeat what's unconfirmed, once a minute.
+- A crash loses a name server's unpublished updates, and the old machine's unfinished copies.
+- A message is accepted once either machine has saved it, even if the sender never hears so. Senders
+  try again after 5 minutes, and then at doubling intervals. Visitors try once, so a lost message or
+  an outage can cost a page.
+- Lookups take no time, and go through twelve providers' caches, which are all full at the start.
+- Traffic stops at the shutdown, so mail that no machine has accepted by then stays with its sender.
