@@ -119,6 +119,7 @@ pub fn OldMachine.tick(self, now: Time) -> List<Envelope> {
 
 // A crash loses the copies that were under way. All else is on disk.
 pub fn OldMachine.crash(edit self) {
+  claim @is_off == old @is_off
   claim every site: SiteId {
     @forwards(site) == (old self).forwards(site)
       and every id: MailId { @holds(site, id) == (old self).holds(site, id) }
