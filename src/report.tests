@@ -1,6 +1,10 @@
 // The safe times that are printed are what an owner acts on, so these tests read the text itself.
 
+import random
+import ./names { RecordId }
+import ./plan { Plan, Site }
 import ./plan_file
+import ./random_moves { latest, random_faults, random_plan, run_with_model }
 import ./times { day, hour }
 
 // Each site is held up by a different name, and `spare`, which none uses, outlasts them all. Every
@@ -58,4 +62,72 @@ test "of records that expire together, the first declared is blamed" {
   expect forwarding_lines(report)[1]
     == "Forwarding can safely stop at day 0 09:01:01, because of web."
   expect report.lines().has("Record delaying shutdown: web")
+}
+
+// The records on the way from the site's names to their addresses, found without `records_of`.
+fn records_used(plan: Plan, site: Site) -> List<RecordId> {
+  var used = site.web + site.mail
+  for id, record in reverse plan.names.records {
+    if used.has(id) and record.kind is :alias(target) | :flat_alias(target) { used.push(target) }
+  }
+
+  used.sorted()
+}
+
+// The records behind each of `forwarding_lines`.
+fn records_by_line(plan: Plan) -> List<List<RecordId>> {
+  everything = List.filled_by(plan.names.records.size, id => RecordId(id))
+  plan.sites.map(site => records_used(plan, site)) + [everything]
+}
+
+// Reads the time back from one of `forwarding_lines`.
+fn safe_time(line: Str) -> Time? {
+  words = (try line.strip_prefix("Forwarding can safely stop at day ")).words().list()
+  parts = [words[0]] + words[1].trim_chars(ascii_set(",.")).split(':').list()
+  [days, hours, minutes, seconds] =
+    parts.filter_map(part => part.to_int()) else panic("it's a time")
+  Time(((days * 24 + hours) * 60 + minutes) * 60 + seconds)
+}
+
+test "through any faults, each safe time and each record to blame is the model's" (seed: u64) {
+  set_time_limit(120s)
+  var rng = random.new(seed)
+  plan = plan_file.parse(random_plan(edit rng) + random_faults(edit rng))
+  var run = Simulation(plan, seed)
+  uses = run_with_model(edit run, 30 * day)
+  report = text(run, Audit.of(run), 30 * day)
+
+  lines = forwarding_lines(report)
+  expect lines.size == plan.sites.size + 1
+  for at, records in records_by_line(plan) {
+    last_use = latest(records.map(id => uses.heard[id]))
+    expect safe_time(lines[at]) == last_use + plan.network.delay + 1
+
+    blamed = plan.names.records[records.filter(id => uses.heard[id] == last_use)[0]].name
+    if at < plan.sites.size {
+      expect lines[at].ends_with(", because of {blamed}.")
+    } else {
+      expect report.lines().has("Record delaying shutdown: {blamed}")
+    }
+  }
+}
+
+test "a safe time that's printed partway through a move turns out to be safe" (seed: u64) {
+  set_time_limit(120s)
+  var rng = random.new(seed)
+  plan = plan_file.parse(random_plan(edit rng) + random_faults(edit rng))
+  var whole = Simulation(plan, seed), partway = Simulation(plan, seed)
+  uses = run_with_model(edit whole, 30 * day)
+  end = whole.shut_down_at else panic("a move ends once its faults do")
+
+  for tenths in 0..=10 {
+    limit = end * tenths / 10
+    partway.run(limit)
+    lines = forwarding_lines(text(partway, Audit.of(partway), limit))
+    for at, records in records_by_line(plan) {
+      if safe_time(lines[at]) is some(safe) {
+        expect records.all(id => safe > uses.published[id] + plan.network.delay)
+      }
+    }
+  }
 }

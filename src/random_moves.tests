@@ -1,0 +1,100 @@
+// Random plans and faults, and a plain model of old answers to hold their runs to.
+
+import random
+import ./names { Record, Stage }
+import ./simulation { Simulation }
+import ./times { Time }
+
+// Chains of up to six names on three servers, which three sites share as they happen to.
+pub fn random_plan(edit rng: random.Rng) -> Text {
+  var text = "traffic visit-every=5m mail-every=5m\n"
+  for server in 0..3 { text.add("name-server ns{server} lag={rng.below(3600)}s\n") }
+
+  count = rng.between(1, 6)
+  for id in 0..count {
+    lifetime = if rng.chance(0.1) { 0 } else { rng.below(10_000) }
+    server_count = rng.between(1, 3)
+    shared = "lifetime={lifetime}s on={rng.sample(["ns0", "ns1", "ns2"], server_count).join(",")}"
+    short = "short={rng.below(lifetime / 4 + 1)}s"
+    text.add(match if id == 0 { 0 } else { rng.below(3) } {
+      0 => "address n{id} {shared} {short}\n"
+      1 => "alias n{id} to=n{rng.below(id)} {shared}\n"
+      else => "flat-alias n{id} to=n{rng.below(id)} {shared} {short}\n"
+    })
+  }
+
+  for site in 0..3 {
+    names = "web=n{rng.below(count)} mail=n{rng.below(count)}"
+    text.add("site s{site} {names} move={rng.below(10_000)}s copy={rng.below(2000)}s\n")
+  }
+
+  text
+}
+
+// A bad network, and outages of any node that all end.
+pub fn random_faults(edit rng: random.Rng) -> Text {
+  var text = "network delay={rng.below(900)}s lose={rng.below(60)}% repeat={rng.below(60)}%\n"
+  nodes = ["ns0", "ns1", "ns2", "coordinator", "old-machine", "new-machine"]
+  for _ in 0..rng.below(10) {
+    fault = if rng.chance(0.5) { "crash" } else { "cut" }
+    node = nodes[rng.below(nodes.size)]
+    text.add("{fault} {node} at={rng.below(25_000)}s for={rng.below(8000)}s\n")
+  }
+
+  text
+}
+
+// For each record, the last time at which anyone could have used an old answer.
+pub data LastUses {
+  published: List<Time>,  // Going by what the servers really published.
+  heard: List<Time>,      // Supposing that each changed only when the coordinator heard of it.
+}
+
+// Runs the move up to `limit`. The model knows nothing of the ledger's arithmetic. It watches each
+// server's stages, and supposes that each is asked for each name in every second.
+pub fn run_with_model(edit run: Simulation, limit: Time) -> LastUses {
+  records = copy run.coordinator.plan.names.records
+  var uses = LastUses {
+    published: List.filled(records.size, 0),
+    heard: List.filled(records.size, 0),
+  }
+
+  loop {
+    // These stages last from `start` up to the next event.
+    start = run.now
+    published =
+      List.filled_by(records.size, id => records[id].servers.map(ns => run.servers[ns].stage(id)))
+    heard = List.filled_by(records.size, id => {
+      records[id].servers.map(ns => run.coordinator.ledger.confirmed(id, ns).stage())
+    })
+
+    if not run.step(limit) { return uses }
+    give_answers(edit uses.published, records, published, start, run.now)
+    give_answers(edit uses.heard, records, heard, start, run.now)
+  }
+}
+
+fn give_answers(
+  edit usable_until: List<Time>,
+  records: [Record],
+  stages: [List<Stage>],
+  start: Time,
+  end: Time,
+) {
+  for id, record in records {
+    for stage in stages[id] {
+      lifetime = if stage == Stage.original { record.lifetime } else { record.short_lifetime }
+      expires = match record.kind {
+        :address if stage == Stage.switched => continue
+        :address => end + lifetime
+        :alias(target) => usable_until[target]
+        :flat_alias(target) if usable_until[target] < start => continue
+        :flat_alias(target) => min(end, usable_until[target]) + lifetime
+      }
+
+      usable_until[id] = max(usable_until[id], expires)
+    }
+  }
+}
+
+pub fn latest(times: [Time]) -> Time { times.max() else panic("a plan has a name") }
