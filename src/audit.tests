@@ -2,7 +2,7 @@
 
 import random
 import ./plan_file
-import ./random_moves { latest, random_faults, random_plan, run_with_model }
+import ./random_moves { lasting_fault, latest, nodes, random_faults, random_plan, run_with_model }
 import ./times { day, minute }
 
 test "through any faults that end, the move ends, with no harm and no old answer left" (seed: u64) {
@@ -34,4 +34,21 @@ test "a run that's stopped at any time has done no harm" (seed: u64) {
   var run = Simulation(plan_file.parse(random_plan(edit rng) + random_faults(edit rng)), seed)
   run.run(rng.below(30_000))
   expect not Audit.of(run).found_harm()
+}
+
+test "whichever nodes are lost for good, there's no harm and no early shutdown" (seed: u64) {
+  set_time_limit(120s)
+  var rng = random.new(seed)
+  var text = random_plan(edit rng) + random_faults(edit rng)
+  for _ in 0..rng.between(1, 3) {
+    node = nodes[rng.below(nodes.size)]
+    text.add(lasting_fault(edit rng, node))
+  }
+
+  plan = plan_file.parse(text)
+  var run = Simulation(plan, seed)
+  last_use = latest(run_with_model(edit run, 2 * day).published)
+
+  expect not Audit.of(run).found_harm()
+  expect run.shut_down_at is not some(at) or at > last_use + plan.network.delay
 }

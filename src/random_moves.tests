@@ -31,10 +31,11 @@ pub fn random_plan(edit rng: random.Rng) -> Text {
   text
 }
 
+pub const nodes: List<Text> = ["ns0", "ns1", "ns2", "coordinator", "old-machine", "new-machine"]
+
 // A bad network, and outages of any node that all end.
 pub fn random_faults(edit rng: random.Rng) -> Text {
   var text = "network delay={rng.below(900)}s lose={rng.below(60)}% repeat={rng.below(60)}%\n"
-  nodes = ["ns0", "ns1", "ns2", "coordinator", "old-machine", "new-machine"]
   for _ in 0..rng.below(10) {
     fault = if rng.chance(0.5) { "crash" } else { "cut" }
     node = nodes[rng.below(nodes.size)]
@@ -42,6 +43,13 @@ pub fn random_faults(edit rng: random.Rng) -> Text {
   }
 
   text
+}
+
+// An outage that never ends. It may begin before the move, or at any stage of it.
+pub fn lasting_fault(edit rng: random.Rng, node: Str) -> Text {
+  fault = if rng.chance(0.5) { "crash" } else { "cut" }
+  at = if rng.chance(0.1) { 0 } else { rng.below(30_000) }
+  "{fault} {node} at={at}s\n"
 }
 
 // For each record, the last time at which anyone could have used an old answer.

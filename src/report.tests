@@ -4,7 +4,7 @@ import random
 import ./names { RecordId }
 import ./plan { Plan, Site }
 import ./plan_file
-import ./random_moves { latest, random_faults, random_plan, run_with_model }
+import ./random_moves { lasting_fault, latest, random_faults, random_plan, run_with_model }
 import ./times { day, hour }
 
 // Each site is held up by a different name, and `spare`, which none uses, outlasts them all. Every
@@ -129,5 +129,51 @@ test "a safe time that's printed partway through a move turns out to be safe" (s
         expect records.all(id => safe > uses.published[id] + plan.network.delay)
       }
     }
+  }
+}
+
+test "a name server that's lost for good holds up just the addresses it hadn't confirmed" (
+  seed: u64,
+) {
+  set_time_limit(120s)
+  var rng = random.new(seed)
+  plan = plan_file.parse(
+    random_plan(edit rng) + random_faults(edit rng) + lasting_fault(edit rng, "ns0")
+  )
+  var run = Simulation(plan, seed)
+  uses = run_with_model(edit run, 3 * day)
+  audit = Audit.of(run)
+  report = text(run, audit, 3 * day)
+
+  records = plan.names.records
+  stuck = List.filled_by(records.size, id => RecordId(id)).filter(id => {
+    records[id].kind is :address
+      and records[id].servers.has(0)
+      and run.coordinator.ledger.confirmed(id, 0).switched is none
+  })
+
+  // The sites still move, and the old machine forwards them for as long as it has to.
+  expect not audit.found_harm()
+  for site in 0..plan.sites.size { expect run.old_machine.is_forwarding(site) }
+  expect run.old_machine.is_off == stuck.is_empty()
+
+  lines = forwarding_lines(report)
+  for at, used in records_by_line(plan) {
+    if used.any(id => stuck.has(id)) {
+      expect lines[at].starts_with("Forwarding has no safe end yet")
+    } else {
+      expect safe_time(lines[at]) == latest(used.map(id => uses.heard[id])) + plan.network.delay + 1
+      expect safe_time(lines[at]) is some(safe)
+        and used.all(id => safe > uses.published[id] + plan.network.delay)
+    }
+  }
+
+  if stuck.first() is some(id) {
+    expect report.lines().last_items(4) == [
+      "Record delaying shutdown: {records[id].name}",
+      "  Its switch isn't confirmed by ns0, so it counts as still giving the old address.",
+      "Forwarding has no safe end yet.",
+      "The old machine has not shut down by day 3 00:00:00.",
+    ]
   }
 }
