@@ -1,7 +1,7 @@
 // Checks a run for harm, from what the nodes really did and hold, and not from the coordinator's
 // calculation.
 
-import ./messages
+import ./messages { MailId }
 import ./simulation { Simulation }
 
 pub data Audit {
@@ -18,18 +18,12 @@ pub data Audit {
 pub fn Audit.of(run: Simulation) -> Audit {
   var audit = Audit {}
   for site, history in run.history.sites {
-    var copies = Map<messages.MailId, Int>()
-    for id in run.new_machine.mailbox(site) { copies.increment(id) }
-
-    audit.accepted += history.accepted.size
-    for id in history.accepted {
-      match copies.get(id) {
-        some(1) => audit.delivered += 1
-        some(_) => audit.doubled += 1
-        none if not run.old_machine.is_off and run.old_machine.held(site).has(id) => audit.held += 1
-        none => audit.lost += 1
-      }
-    }
+    audit.count_mail(
+      history.accepted.keys(),
+      run.new_machine.mailbox(site),
+      run.old_machine.held(site),
+      run.old_machine.is_off,
+    )
 
     audit.stranded += history.stranded
     audit.too_early += history.too_early
@@ -37,6 +31,28 @@ pub fn Audit.of(run: Simulation) -> Audit {
 
   if run.shut_down_at is some(at) { audit.old_answers = run.outside.resolvers.old_answers(at) }
   audit
+}
+
+// Counts what became of one site's accepted messages. `held` is the old machine's mail for it.
+fn Audit.count_mail(
+  edit self,
+  accepted: [MailId],
+  mailbox: [MailId],
+  held: Set<MailId>,
+  is_old_off: Bool,
+) {
+  var copies = Map<MailId, Int>()
+  for id in mailbox { copies.increment(id) }
+
+  @accepted += accepted.size
+  for id in accepted {
+    match copies.get(id) {
+      some(1) => @delivered += 1
+      some(_) => @doubled += 1
+      none if not is_old_off and held.has(id) => @held += 1
+      none => @lost += 1
+    }
+  }
 }
 
 pub fn Audit.found_harm(self) -> Bool {

@@ -1,9 +1,37 @@
-// Runs whole moves from random plans, and holds them to the audit and to a plain model.
+// Shows the audit each kind of harm. Then runs whole moves from random plans, and holds them to the
+// audit and to a plain model.
 
 import random
 import ./plan_file
 import ./random_moves { lasting_fault, latest, nodes, random_faults, random_plan, run_with_model }
 import ./times { day, minute }
+
+// The real machines can't double a message, or go off with one, so these mailboxes are made up.
+fn mail_audit(accepted: [MailId], mailbox: [MailId], held: [MailId], is_old_off: Bool) -> Audit {
+  var audit = Audit {}
+  audit.count_mail(accepted, mailbox, Set.of(held), is_old_off)
+  audit
+}
+
+test "each accepted message counts as delivered, doubled, held or lost" {
+  expect mail_audit([1, 2], [2, 1], [1], false) == Audit { accepted: 2, delivered: 2 }
+  expect mail_audit([1, 2], [1, 2, 1], [], false) == Audit { accepted: 2, delivered: 1, doubled: 1 }
+  expect mail_audit([1], [1, 1, 1], [1], true) == Audit { accepted: 1, doubled: 1 }
+  expect mail_audit([1, 2, 3], [1], [2], false)
+    == Audit { accepted: 3, delivered: 1, held: 1, lost: 1 }
+  expect mail_audit([1, 2], [1], [2], true) == Audit { accepted: 2, delivered: 1, lost: 1 }
+}
+
+test "any one kind of harm is harm" {
+  expect not Audit { accepted: 2, delivered: 1, held: 1 }.found_harm()
+  expect each(
+    Audit { lost: 1 },
+    Audit { doubled: 1 },
+    Audit { stranded: 1 },
+    Audit { too_early: 1 },
+    Audit { old_answers: 1 },
+  ).found_harm()
+}
 
 test "through any faults that end, the move ends, with no harm and no old answer left" (seed: u64) {
   set_time_limit(120s)
