@@ -22,6 +22,16 @@ data Options {
 Options is cli.Cli { plan as "PLAN", until as "--until TIME" }
 
 fn main() -> u8 {
+  // A run that did harm exits with 3, and only one that shut down with no harm exits with 0.
+  claim every Audit.of(audited) returned found {
+    (result == 3) == found.found_harm()
+      and (result == 0) == (not found.found_harm() and audited.shut_down_at is not none)
+  }
+
+  // Each run is audited once it has ended, and there's no success without an audit.
+  claim after Simulation.run(_, _) returned _ { Audit.of called }
+  claim if result == 0 { Audit.of called }
+
   options = cli.read<Options>("move-sites") catch e { return cli.report(e) }
   text = io.read_text(options.plan.path()) catch e { return io.report(2, "move-sites: {e}") }
   plan = plan_file.parse(text) catch e {

@@ -64,6 +64,13 @@ test "of records that expire together, the first declared is blamed" {
   expect report.lines().has("Record delaying shutdown: web")
 }
 
+test "a run that did harm says so" {
+  var run = Simulation(plan_file.parse(three_sites), 1)
+  run.run(day)
+  expect not text(run, Audit {}, day).contains("harm")
+  expect text(run, Audit { doubled: 1 }, day).contains("This run did harm, which is a bug")
+}
+
 // The records on the way from the site's names to their addresses, found without `records_of`.
 fn records_used(plan: Plan, site: Site) -> List<RecordId> {
   var used = site.web + site.mail
