@@ -13,11 +13,37 @@ pub type Coordinator {
   pub readonly moved: Map<SiteId, Time> = Map(),
   pub readonly ledger: Ledger = Ledger(),
 }
+  // Those are exactly the sites whose names lead through the record, by any chain.
+  claim lists_sites(@sites_behind, @plan, @plan.sites.size)
+
+// Each record has a list of just those sites that rely on it, among the plan's first `count`.
+spec fn lists_sites(sites_behind: [List<SiteId>], plan: Plan, count: Int) -> Bool {
+  sites_behind.size == plan.names.records.size
+    and count <= plan.sites.size
+    and every record, sites in sites_behind {
+      every site: SiteId {
+        sites.has(site) == (site < count and plan.relies_on(plan.sites[site], record))
+      }
+    }
+}
 
 pub fn Coordinator.new(take plan: Plan) -> Coordinator {
   var sites_behind = List.filled(plan.names.records.size, List<SiteId>())
   for id, site in plan.sites {
-    for record in plan.records_of(site) { sites_behind[record].push(id) }
+    invariant lists_sites(sites_behind, plan, id)
+
+    records = plan.records_of(site)
+    for at, record in records {
+      invariant every other, sites in sites_behind {
+        every listed: SiteId {
+          sites.has(listed)
+            == ((listed < id and plan.relies_on(plan.sites[listed], other))
+              or (listed == id and records[..at].has(other)))
+        }
+      }
+
+      sites_behind[record].push(id)
+    }
   }
 
   Coordinator { plan, sites_behind }
@@ -58,6 +84,9 @@ pub fn Coordinator.tick(self, now: Time) -> List<Envelope> {
 
 // The stage that the record's servers should be publishing by now.
 pub fn Coordinator.wanted(self, record: RecordId) -> Stage {
+  // An address is switched as soon as it may be, and no sooner.
+  claim (result is :switched) == @may_switch(record)
+
   match @plan.names.records[record].kind {
     :alias(_) => :original  // Its answer is never out of date, however long it's remembered.
     :address if @sites_behind[record].all(site => @moved.has(site)) => :switched
@@ -89,10 +118,17 @@ fn Coordinator.updates(self) -> List<Envelope> {
 
 spec fn Coordinator.are_ready(self, versions: [Version]) -> Bool {
   every version in versions {
-    if version.stage is :switched {
-      @sites_behind.get(version.record) is some(sites) and every site in sites { @moved.has(site) }
-    }
+    if version.stage is :switched { @may_switch(version.record) }
   }
+}
+
+// The record is an address, and each site whose names lead to it has been reported as moved.
+pub spec fn Coordinator.may_switch(self, record: RecordId) -> Bool {
+  record < @plan.names.records.size
+    and @plan.names.records[record].kind is :address
+    and every id, site in @plan.sites {
+      if @plan.relies_on(site, record) { @moved.has(id) }
+    }
 }
 
 // Every site has moved, and nobody who sets out with an old answer could arrive at `now` or later.

@@ -70,3 +70,20 @@ test "the blame goes to an overdue switch, or else to the last site to move" {
   coordinator.receive(:moved(2), 210)
   expect coordinator.delaying(outlooks) == :unconfirmed(3)
 }
+
+test "an address waits for a site that only reaches it by mail, at the end of a chain" {
+  plan = Plan {
+    ..shared_hosting,
+    names: Names {
+      records: [record(:address), record(:flat_alias(0)), record(:alias(1)), record(:address)],
+    },
+    sites: [site(0, 100), Site { ..site(3, 100), mail: [2] }],
+  }
+
+  var coordinator = Coordinator(plan)
+  coordinator.receive(:published(0, versions(:shortened, [0, 1, 3])), 50)
+  coordinator.receive(:moved(0), 110)
+  expect orders(coordinator, 120) == [:move(1)]
+  coordinator.receive(:moved(1), 130)
+  expect orders(coordinator, 180) == [:update(versions(:switched, [0, 3]))]
+}

@@ -42,10 +42,29 @@ pub data Names { records: List<Record> = [] }
     if record.target() is some(target) { target < id }
   }
 
+// Whether a lookup of `start` goes through `id`, which may be `start` itself.
+pub spec fn Names.leads_to(self, start: RecordId, id: RecordId) -> Bool {
+  decreases start
+
+  if start == id { return true }
+  record = @records.get(start) else return false
+  match record.kind {
+    :address => false
+    :alias(target) | :flat_alias(target) => @leads_to(target, id)
+  }
+}
+
 // Returns the record and each one that it leads to, ending with an address.
 pub fn Names.chain(self, start: RecordId) -> List<RecordId> {
+  claim every id: RecordId { result.has(id) == @leads_to(start, id) }
+
   var chain: List<RecordId> = [start], last = start
   while @records[last].target() is some(target) {
+    invariant chain.has(last)
+    invariant every id: RecordId {
+      @leads_to(start, id) == (chain.has(id) or @leads_to(last, id))
+    }
+
     chain.push(target)
     last = target
   }

@@ -42,7 +42,15 @@ pub data Plan {
   outages: List<Outage> = [],
 }
 
+// Whether one of the site's names, for its website or its mail, leads through the record.
+pub spec fn Plan.relies_on(self, site: Site, record: RecordId) -> Bool {
+  (any name in site.web { @names.leads_to(name, record) })
+    or any name in site.mail { @names.leads_to(name, record) }
+}
+
 // Returns each record that the site's names lead through, once, in the plan's order.
 pub fn Plan.records_of(self, site: Site) -> List<RecordId> {
+  claim every id: RecordId { result.has(id) == @relies_on(site, id) }
+
   Set.of((site.web + site.mail).flat_map(id => @names.chain(id))).into_list().sorted()
 }
