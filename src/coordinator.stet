@@ -131,16 +131,18 @@ pub spec fn Coordinator.may_switch(self, record: RecordId) -> Bool {
     }
 }
 
-// Every site has moved, and nobody who sets out with an old answer could arrive at `now` or later.
+// Whether someone who sets out with an old answer for this name could arrive at `now` or later.
+pub spec fn Coordinator.could_arrive(self, record: RecordId, now: Time) -> Bool {
+  any sets_out: Int {
+    sets_out + @plan.network.delay >= now
+      and @ledger.could_lead_to_old(@plan.names, record, sets_out)
+  }
+}
+
+// Every site has moved, and nobody with an old answer could still arrive.
 pub spec fn Coordinator.is_safe_to_shut_down(self, now: Time) -> Bool {
   (every site in 0..@plan.sites.size { @moved.has(site) })
-    and every record in 0..@plan.names.records.size {
-      every sets_out: Int {
-        if sets_out + @plan.network.delay >= now {
-          not @ledger.could_lead_to_old(@plan.names, record, sets_out)
-        }
-      }
-    }
+    and every record in 0..@plan.names.records.size { not @could_arrive(record, now) }
 }
 
 fn Coordinator.may_shut_down(self, now: Time) -> Bool {

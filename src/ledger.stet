@@ -103,15 +103,19 @@ pub spec fn Outlook.covers(self, time: Int) -> Bool {
   self is not :ends_with(answer) or time <= answer.issued + answer.lifetime
 }
 
-// Returns the outlook of each record, by its id.
-pub fn Ledger.outlooks(self, names: Names) -> List<Outlook> {
-  // Each outlook ends exactly when its name can no longer lead to the old machine.
-  claim result.size == names.records.size
-  claim every id in 0..result.size {
+// Each record has an outlook, which ends exactly when its name can no longer lead to the old
+// machine.
+pub spec fn Ledger.has_outlooks(self, names: Names, outlooks: [Outlook]) -> Bool {
+  outlooks.size == names.records.size and every id in 0..outlooks.size {
     every time: Int {
-      result[id].covers(time) == @could_lead_to_old(names, id, time)
+      outlooks[id].covers(time) == @could_lead_to_old(names, id, time)
     }
   }
+}
+
+// Returns the outlook of each record, by its id.
+pub fn Ledger.outlooks(self, names: Names) -> List<Outlook> {
+  claim @has_outlooks(names, result)
 
   var outlooks = List<Outlook>()
   for id, record in names.records {

@@ -3,6 +3,7 @@
 import ./audit { Audit }
 import ./delay
 import ./ledger { Outlook }
+import ./safe_time { SafeTime }
 import ./simulation { Simulation }
 import ./timeline
 import ./times { Time, time_text }
@@ -19,20 +20,16 @@ pub fn text(run: Simulation, audit: Audit, limit: Time) -> Text {
       out.add("  {time_text(event.at)}  {event.text}\n")
     }
 
-    last = last_of(run, plan.records_of(site).map(record => outlooks[record]))
-    blamed = delay.explain(run.coordinator, last, outlooks).record
-    out.add("  {forwarding(run, last)}, because of {blamed}.\n\n")
+    safe = safe_time.of_site(run.coordinator, site, outlooks)
+    blamed = delay.explain(run.coordinator, safe.last, outlooks).record
+    out.add("  {forwarding(safe)}, because of {blamed}.\n\n")
   }
 
   out + totals(run, audit) + "\n" + verdict(run, outlooks, end)
 }
 
-fn last_of(run: Simulation, outlooks: [Outlook]) -> Outlook {
-  run.coordinator.delaying(outlooks) else panic("each site has a name")
-}
-
-fn forwarding(run: Simulation, last: Outlook) -> Text {
-  at = run.coordinator.safe_from(last) else return "Forwarding has no safe end yet"
+fn forwarding(safe: SafeTime) -> Text {
+  at = safe.from else return "Forwarding has no safe end yet"
   "Forwarding can safely stop at {time_text(at)}"
 }
 
@@ -50,17 +47,19 @@ fn totals(run: Simulation, audit: Audit) -> Text {
 }
 
 fn verdict(run: Simulation, outlooks: [Outlook], end: Time) -> Text {
-  last = last_of(run, outlooks)
-  cause = delay.explain(run.coordinator, last, outlooks)
+  proved require run.coordinator.ledger.has_outlooks(run.coordinator.plan.names, outlooks)
+
+  safe = safe_time.of_machine(run.coordinator, outlooks)
+  cause = delay.explain(run.coordinator, safe.last, outlooks)
   var out = "Record delaying shutdown: {cause.record}\n"
   for reason in cause.reasons { out.add("  {reason}\n") }
-  out.add("{forwarding(run, last)}.\n")
+  out.add("{forwarding(safe)}.\n")
   if run.shut_down_at is not none {
     return "{out}The old machine shut down at {time_text(end)}.\n"
   }
 
   out.add("The old machine has not shut down by {time_text(end)}.\n")
-  if run.coordinator.safe_from(last) is some(at) and at <= end {
+  if safe.from is some(at) and at <= end {
     has_mail = run.old_machine.holds_mail()
     out.add(
       if has_mail {

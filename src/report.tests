@@ -88,7 +88,7 @@ fn records_by_line(plan: Plan) -> List<List<RecordId>> {
 }
 
 // Reads the time back from one of `forwarding_lines`.
-fn safe_time(line: Str) -> Time? {
+fn printed_time(line: Str) -> Time? {
   words = (try line.strip_prefix("Forwarding can safely stop at day ")).words().list()
   parts = [words[0]] + words[1].trim_chars(ascii_set(",.")).split(':').list()
   [days, hours, minutes, seconds] =
@@ -108,7 +108,7 @@ test "through any faults, each safe time and each record to blame is the model's
   expect lines.size == plan.sites.size + 1
   for at, records in records_by_line(plan) {
     last_use = latest(records.map(id => uses.heard[id]))
-    expect safe_time(lines[at]) == last_use + plan.network.delay + 1
+    expect printed_time(lines[at]) == last_use + plan.network.delay + 1
 
     blamed = plan.names.records[records.filter(id => uses.heard[id] == last_use)[0]].name
     if at < plan.sites.size {
@@ -132,7 +132,7 @@ test "a safe time that's printed partway through a move turns out to be safe" (s
     partway.run(limit)
     lines = forwarding_lines(text(partway, Audit.of(partway), limit))
     for at, records in records_by_line(plan) {
-      if safe_time(lines[at]) is some(safe) {
+      if printed_time(lines[at]) is some(safe) {
         expect records.all(id => safe > uses.published[id] + plan.network.delay)
       }
     }
@@ -169,8 +169,9 @@ test "a name server that's lost for good holds up just the addresses it hadn't c
     if used.any(id => stuck.has(id)) {
       expect lines[at].starts_with("Forwarding has no safe end yet")
     } else {
-      expect safe_time(lines[at]) == latest(used.map(id => uses.heard[id])) + plan.network.delay + 1
-      expect safe_time(lines[at]) is some(safe)
+      expect printed_time(lines[at])
+        == latest(used.map(id => uses.heard[id])) + plan.network.delay + 1
+      expect printed_time(lines[at]) is some(safe)
         and used.all(id => safe > uses.published[id] + plan.network.delay)
     }
   }
