@@ -1,7 +1,7 @@
 // The node that runs the move. All that it knows is on disk, and at each tick it asks again for
 // whatever hasn't been confirmed, so a crash or a lost message only costs time.
 
-import ./ledger { Ledger, Outlook }
+import ./ledger { Confirmed, Ledger, Outlook }
 import ./messages { Envelope, Message, SiteId, Version }
 import ./names { RecordId, ServerId, Stage }
 import ./plan { Plan }
@@ -28,6 +28,12 @@ spec fn lists_sites(sites_behind: [List<SiteId>], plan: Plan, count: Int) -> Boo
 }
 
 pub fn Coordinator.new(take plan: Plan) -> Coordinator {
+  // It starts with no move and no confirmation.
+  claim result.plan == old plan and result.moved.is_empty()
+  claim every record: RecordId {
+    every server: ServerId { result.ledger.confirmed(record, server) == Confirmed {} }
+  }
+
   var sites_behind = List.filled(plan.names.records.size, List<SiteId>())
   for id, site in plan.sites {
     invariant lists_sites(sites_behind, plan, id)
@@ -50,13 +56,58 @@ pub fn Coordinator.new(take plan: Plan) -> Coordinator {
 }
 
 pub fn Coordinator.receive(edit self, message: Message, now: Time) {
+  // It enters just the confirmations and the move that it was sent, dated when it first heard them.
+  claim every record: RecordId {
+    every server: ServerId {
+      is_entered(
+        (old self).ledger.confirmed(record, server),
+        @ledger.confirmed(record, server),
+        message.confirms(server, record, :shortened),
+        message.confirms(server, record, :switched),
+        now,
+      )
+    }
+  }
+
+  claim every site: SiteId {
+    was = (old self).moved.get(site)
+    @moved.get(site) == if message == :moved(site) { was else now } else { was }
+  }
+
+  claim identical(@plan, old @plan)
+
   match message {
-    :published(server, versions) => for version in versions {
+    :published(server, versions) => for at, version in versions {
+      invariant every record: RecordId {
+        every other: ServerId {
+          is_entered(
+            (old self).ledger.confirmed(record, other),
+            @ledger.confirmed(record, other),
+            other == server and versions[..at].has(Version { record, stage: :shortened }),
+            other == server and versions[..at].has(Version { record, stage: :switched }),
+            now,
+          )
+        }
+      }
+
       @ledger.confirm(version.record, server, version.stage, now)
     }
     :moved(site) => if not @moved.has(site) { @moved[site] = now }
     else => {}
   }
+}
+
+// An entry keeps the times that it had, and gains `now` for a stage that's newly confirmed. Word of
+// a switch is word of the short lifetime too.
+pub spec fn is_entered(
+  was: Confirmed,
+  entry: Confirmed,
+  shortens: Bool,
+  switches: Bool,
+  now: Time,
+) -> Bool {
+  entry.shortened == (if shortens or switches { was.shortened else now } else { was.shortened })
+    and entry.switched == if switches { was.switched else now } else { was.switched }
 }
 
 pub fn Coordinator.tick(self, now: Time) -> List<Envelope> {

@@ -28,4 +28,11 @@ pub type Message =
   | accepted(SiteId, MailId)  // To a sender: it's ours now, so stop sending it.
   | no_such_site(SiteId)  // To a visitor or a sender who came too early.
 
+// Whether this message is the server's word that it publishes the record at this very stage.
+pub spec fn Message.confirms(self, server: ServerId, record: RecordId, stage: Stage) -> Bool {
+  self is :published(sender, versions)
+    and sender == server
+    and versions.has(Version { record, stage })
+}
+
 pub data Envelope { to: Node, message: Message }
