@@ -15,7 +15,11 @@ pub type NameServer {
     every record: RecordId { not @stage(record).is_before((old self).stage(record)) }
   }
 
-pub fn NameServer.new(id: ServerId, lag: Seconds) -> NameServer { NameServer { id, lag } }
+pub fn NameServer.new(id: ServerId, lag: Seconds) -> NameServer {
+  claim result.id == id and every record: RecordId { result.stage(record) is :original }
+
+  NameServer { id, lag }
+}
 
 // The stage of the record that lookups get now.
 pub fn NameServer.stage(self, record: RecordId) -> Stage { @published.get(record) else :original }
