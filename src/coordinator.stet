@@ -76,6 +76,15 @@ pub fn Coordinator.receive(edit self, message: Message, now: Time) {
 
   claim identical(@plan, old @plan)
 
+  // Nothing that it hears can make a safe time later.
+  claim every record: RecordId {
+    every time: Time {
+      if @could_arrive(record, time) { (old self).could_arrive(record, time) }
+    }
+  } by {
+    ledger.later_rules_out_more(old @ledger, @ledger, @plan.names, record)
+  }
+
   match message {
     :published(server, versions) => for at, version in versions {
       invariant every record: RecordId {

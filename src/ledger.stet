@@ -103,6 +103,30 @@ pub spec fn Outlook.covers(self, time: Int) -> Bool {
   self is not :ends_with(answer) or time <= answer.issued + answer.lifetime
 }
 
+// This ledger has each of the earlier one's confirmations, with the same time.
+pub spec fn Ledger.follows(self, earlier: Ledger) -> Bool {
+  every id: RecordId {
+    every server: ServerId {
+      (was, entry) = (earlier.confirmed(id, server), @confirmed(id, server))
+      (was.shortened is none or entry.shortened == was.shortened)
+        and (was.switched is none or entry.switched == was.switched)
+    }
+  }
+}
+
+// More confirmations can only rule old answers out.
+pub proof fn later_rules_out_more(earlier: Ledger, later: Ledger, names: Names, id: RecordId) {
+  require later.follows(earlier)
+  decreases id
+  claim every time: Int {
+    if later.could_lead_to_old(names, id, time) { earlier.could_lead_to_old(names, id, time) }
+  }
+
+  if names.records.get(id)?.target() is some(target) {
+    later_rules_out_more(earlier, later, names, target)
+  }
+}
+
 // Each record has an outlook, which ends exactly when its name can no longer lead to the old
 // machine.
 pub spec fn Ledger.has_outlooks(self, names: Names, outlooks: [Outlook]) -> Bool {

@@ -44,6 +44,10 @@ pub type Publishing {
         and is_confirmed_before(confirmed.shortened, answer.issued))
       and (answer.stage is :switched or not is_confirmed_before(confirmed.switched, answer.issued))
   }
+  // An order to shut down stays safe, however late it arrives.
+  claim every envelope in @sent {
+    if envelope.message is :shut_down { @coordinator.is_safe_to_shut_down(@now) }
+  }
 
 pub fn Publishing.new(plan: Plan) -> Publishing {
   Publishing {
@@ -116,5 +120,17 @@ pub proof fn ledger_covers_answers(publishing: Publishing, id: RecordId, time: I
     } by {
       ledger_covers_answers(publishing, target, answer.issued)
     }
+  }
+}
+
+// Nobody who sets out with an old answer that was really given arrives at a safe time or after it.
+pub proof fn safe_time_is_true(publishing: Publishing, id: RecordId, safe: Time) {
+  require not publishing.coordinator.could_arrive(id, safe)
+  claim every sets_out: Int {
+    if publishing.leads_to_old(id, sets_out) {
+      sets_out + publishing.coordinator.plan.network.delay < safe
+    }
+  } by {
+    ledger_covers_answers(publishing, id, sets_out)
   }
 }
