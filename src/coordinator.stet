@@ -176,7 +176,7 @@ fn Coordinator.updates(self) -> List<Envelope> {
   })
 }
 
-spec fn Coordinator.are_ready(self, versions: [Version]) -> Bool {
+pub spec fn Coordinator.are_ready(self, versions: [Version]) -> Bool {
   every version in versions {
     if version.stage is :switched { @may_switch(version.record) }
   }

@@ -14,9 +14,18 @@ pub type NameServer {
   claim every method {
     every record: RecordId { not @stage(record).is_before((old self).stage(record)) }
   }
+  // It doesn't switch a record by itself.
+  claim every method except [receive] {
+    every record: RecordId {
+      if @is_switching(record) { (old self).is_switching(record) }
+    }
+  }
 
 pub fn NameServer.new(id: ServerId, lag: Seconds) -> NameServer {
-  claim result.id == id and every record: RecordId { result.stage(record) is :original }
+  claim result.id == id
+  claim every record: RecordId {
+    result.stage(record) is :original and not result.is_switching(record)
+  }
 
   NameServer { id, lag }
 }
@@ -26,6 +35,11 @@ pub fn NameServer.stage(self, record: RecordId) -> Stage { @published.get(record
 
 pub fn NameServer.has_published(self, version: Version) -> Bool {
   not @stage(version.record).is_before(version.stage)
+}
+
+// It gives the new address for this record, or will once the lag is over.
+pub spec fn NameServer.is_switching(self, record: RecordId) -> Bool {
+  @stage(record) is :switched or @due.has(Version { record, stage: :switched })
 }
 
 pub spec fn NameServer.is_truthful(self, sent: [Envelope]) -> Bool {
@@ -39,6 +53,13 @@ pub spec fn NameServer.is_truthful(self, sent: [Envelope]) -> Bool {
 pub fn NameServer.receive(edit self, message: Message, now: Time) -> List<Envelope> {
   // It only confirms what it has published.
   claim @is_truthful(result)
+
+  // It only switches a record that it's asked to.
+  claim every record: RecordId {
+    if @is_switching(record) and not (old self).is_switching(record) {
+      message is :update(versions) and versions.has(Version { record, stage: :switched })
+    }
+  }
 
   :update(versions) = message else return []
   for version in versions {

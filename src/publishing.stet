@@ -44,6 +44,18 @@ pub type Publishing {
         and is_confirmed_before(confirmed.shortened, answer.issued))
       and (answer.stage is :switched or not is_confirmed_before(confirmed.switched, answer.issued))
   }
+  // No server gives the new address before each site that relies on it is reported as moved.
+  claim every envelope in @sent {
+    if envelope.message is :update(versions) { @coordinator.are_ready(versions) }
+  }
+  claim every server in @servers {
+    every record: RecordId {
+      if server.is_switching(record) { @coordinator.may_switch(record) }
+    }
+  }
+  claim every answer in @answers {
+    if answer.stage is :switched { @coordinator.may_switch(answer.record) }
+  }
   // An order to shut down stays safe, however late it arrives.
   claim every envelope in @sent {
     if envelope.message is :shut_down { @coordinator.is_safe_to_shut_down(@now) }
