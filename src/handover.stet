@@ -9,7 +9,11 @@ import ./new_machine { NewMachine }
 import ./old_machine { OldMachine }
 import ./times { Seconds, Time }
 
-pub type Handover { source: OldMachine, destination: NewMachine, sent: List<Envelope> = [] }
+pub type Handover {
+  pub readonly source: OldMachine,
+  pub readonly destination: NewMachine,
+  pub readonly sent: List<Envelope> = [],
+}
   // No accepted message is lost. Once the old machine is off, each is in its mailbox exactly once.
   claim every envelope in @sent {
     if envelope.message is :accepted(site, id) {

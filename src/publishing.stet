@@ -135,12 +135,25 @@ pub proof fn ledger_covers_answers(publishing: Publishing, id: RecordId, time: I
   }
 }
 
-// Nobody who sets out with an old answer that was really given arrives at a safe time or after it.
+// Whoever sets out by this name, with an old answer that was really given, arrives before `time`.
+pub spec fn Publishing.all_arrive_before(self, id: RecordId, time: Time) -> Bool {
+  every sets_out: Int {
+    if @leads_to_old(id, sets_out) { sets_out + @coordinator.plan.network.delay < time }
+  }
+}
+
+// A time that's safe by the ledger really is safe.
 pub proof fn safe_time_is_true(publishing: Publishing, id: RecordId, safe: Time) {
-  require not publishing.coordinator.could_arrive(id, safe)
-  claim every sets_out: Int {
+  about publishing.all_arrive_before(id, safe)
+  claim if not publishing.coordinator.could_arrive(id, safe) {
+    publishing.all_arrive_before(id, safe)
+  }
+
+  prove every sets_out: Int {
     if publishing.leads_to_old(id, sets_out) {
-      sets_out + publishing.coordinator.plan.network.delay < safe
+      publishing.coordinator.ledger.could_lead_to_old(
+        publishing.coordinator.plan.names, id, sets_out,
+      )
     }
   } by {
     ledger_covers_answers(publishing, id, sets_out)
