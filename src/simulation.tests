@@ -34,6 +34,27 @@ test "a crash loses the update that a name server was sitting on" {
   expect shutdown_with("crash slow at=3d1h31m for=1s") == 3 * day + after_move + hour + minute
 }
 
+test "a crash restarts the old machine's copy, and a cut doesn't" {
+  expect shutdown_with("crash old-machine at=3d20m for=1s") == 3 * day + after_move + 21 * minute
+  expect shutdown_with("cut old-machine at=3d20m for=1s") == 3 * day + after_move
+}
+
+test "a name server that's cut off still publishes, though the coordinator doesn't hear" {
+  var simulation = Simulation(plan_file.parse("{bakery}\ncut slow at=1h"), 1)
+  simulation.run(3 * hour)
+  expect simulation.servers[1].stage(0) == :shortened
+  expect simulation.coordinator.ledger.confirmed(0, 1).stage() == :original
+}
+
+test "name servers answer lookups while they're cut off, but not while they're down" {
+  cut = run_plan("{bakery}\ncut quick at=0s\ncut slow at=0s").outside
+  expect cut.visits > 4000 and cut.pages == cut.visits
+
+  // Only the first day's visitors can use what's remembered.
+  crashed = run_plan("{bakery}\ncrash quick at=0s\ncrash slow at=0s").outside
+  expect crashed.visits > 4000 and 100 < crashed.pages < 200
+}
+
 test "a name server that missed the shortening gave the long lifetime until its switch" {
   expect shutdown_with("cut slow at=0s for=4d") == 4 * day + 2 * hour + day + minute
 }
@@ -73,6 +94,13 @@ test "the audit notices a shutdown that comes too soon" {
   simulation.run(30 * day)
   audit = Audit.of(simulation)
   expect audit.old_answers == 12 and audit.stranded >= 1 and audit.found_harm()
+}
+
+test "the audit notices mail that finds the old machine off" {
+  var simulation = run_plan(bakery)
+  expect not Audit.of(simulation).found_harm()
+  simulation.deliver(Envelope { to: :old_machine, message: :mail(0, 9999) })
+  expect Audit.of(simulation).stranded == 1
 }
 
 test "the audit notices a lost message, and a visitor who came too early" {
