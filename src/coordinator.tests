@@ -87,3 +87,10 @@ test "an address waits for a site that only reaches it by mail, at the end of a 
   coordinator.receive(:moved(1), 130)
   expect orders(coordinator, 180) == [:update(versions(:switched, [0, 3]))]
 }
+
+test "the last site to move is found by its time, wherever it's declared" {
+  coordinator =
+    Coordinator(Plan { ..shared_hosting, sites: [site(1, 300), site(2, 100), site(3, 400)] })
+  expect coordinator.last_to_move(0) == 0
+  expect coordinator.delaying(coordinator.ledger.outlooks(shared_hosting.names)) == :unconfirmed(3)
+}
