@@ -128,6 +128,15 @@ pub fn Coordinator.tick(self, now: Time) -> List<Envelope> {
     if envelope.message is :update(versions) { @are_ready(versions) }
   }
 
+  // It keeps asking for each move that's due and each update that's unconfirmed, so the old machine
+  // never waits on something that wasn't asked for.
+  claim every id, site in @plan.sites {
+    result.has(Envelope { to: :old_machine, message: :move(id) })
+      == (site.move_at <= now and not @moved.has(id))
+  }
+
+  claim @asks_all_that_are_behind(result)
+
   var sent = @updates()
   for id, site in @plan.sites {
     if site.move_at <= now and not @moved.has(id) {
@@ -147,6 +156,9 @@ pub fn Coordinator.wanted(self, record: RecordId) -> Stage {
   // An address is switched as soon as it may be, and no sooner.
   claim (result is :switched) == @may_switch(record)
 
+  // Each record that gives out an address has its lifetime shortened.
+  claim (result is :original) == (@plan.names.records[record].kind is :alias(_))
+
   match @plan.names.records[record].kind {
     :alias(_) => :original  // Its answer is never out of date, however long it's remembered.
     :address if @sites_behind[record].all(site => @moved.has(site)) => :switched
@@ -159,6 +171,8 @@ fn Coordinator.updates(self) -> List<Envelope> {
   claim every envelope in result {
     envelope.message is :update(versions) and @are_ready(versions)
   }
+
+  claim @asks_all_that_are_behind(result)
 
   var behind = Map<ServerId, List<Version>>()
   for id, record in @plan.names.records {
@@ -174,6 +188,20 @@ fn Coordinator.updates(self) -> List<Envelope> {
     to: :name_server(server),
     message: :update(versions),
   })
+}
+
+pub spec fn Coordinator.asks_all_that_are_behind(self, sent: [Envelope]) -> Bool {
+  every id, record in @plan.names.records {
+    every server in record.servers {
+      if @ledger.confirmed(id, server).stage().is_before(@wanted(id)) {
+        any envelope in sent {
+          envelope.to == :name_server(server)
+            and envelope.message is :update(versions)
+            and versions.has(Version { record: id, stage: @wanted(id) })
+        }
+      }
+    }
+  }
 }
 
 pub spec fn Coordinator.are_ready(self, versions: [Version]) -> Bool {
