@@ -63,7 +63,15 @@ test "an unfinished move exits with 1, and says what it's waiting for" with scen
       == "  It still has mail to pass on."
     expect run_plan("{shop}crash coordinator at=6m", "--until 1h").stdout.lines().last()
       == "  It's waiting for the coordinator's order."
+    expect run_plan(shop, "--until 12m1s").stdout.lines().last()
+      == "  It's waiting for the coordinator's order."
   })
+}
+
+test "by default, a run may last until 30 days after the last planned move" {
+  plan =
+    plan_file.parse("{shop}site late web=shop.example move=2d\nsite soon web=shop.example move=1h")
+  expect run_limit(plan, none) == 32 * times.day
 }
 
 test "a seed repeats its run, and another gives a different one" with scenarios {

@@ -92,3 +92,8 @@ test "each mistake is named" {
 }
 
 test "no text makes it panic" (lines: Text) { _ = mistake(lines) }
+
+test "a long lag and a share of repeats are read as they're given" {
+  parsed = parse("{start}name-server slow lag=3d\nsite s web=a move=0s\nnetwork repeat=7%")
+  expect parsed.servers[1].lag == 3 * day and parsed.network == plan.Conditions { repeat: 7 }
+}

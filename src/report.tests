@@ -64,6 +64,57 @@ test "of records that expire together, the first declared is blamed" {
   expect report.lines().has("Record delaying shutdown: web")
 }
 
+test "each site's timeline has its own move, and each server of each of its records" {
+  plan_text = """
+    network delay=0s
+    traffic visit-every=1000d mail-every=1000d
+    name-server quick
+    name-server slow lag=30m
+    address a lifetime=1m on=quick
+    address b lifetime=2h on=quick,slow
+    address c lifetime=1h on=quick
+    site first web=a move=10m
+    site second web=b mail=c move=20m copy=5m
+    """
+
+  expect printed(plan_text, day).cut_text("Network").0 == """
+    first
+      day 0 00:10:00  copying begins
+      day 0 00:20:00  the site is on the new machine, and forwarding begins
+      day 0 00:22:00  quick confirms that a is switched
+      day 0 00:23:00  the last old answer for a expires
+      Forwarding can safely stop at day 0 00:23:01, because of a.
+
+    second
+      day 0 00:01:00  quick confirms that b is shortened from 2h to 5m
+      day 0 00:01:00  quick confirms that c is shortened from 1h to 5m
+      day 0 00:20:00  copying begins
+      day 0 00:25:00  the site is on the new machine, and forwarding begins
+      day 0 00:27:00  quick confirms that b is switched
+      day 0 00:27:00  quick confirms that c is switched
+      day 0 00:30:00  slow confirms that b is shortened from 2h to 5m
+      day 0 00:56:00  slow confirms that b is switched
+      day 0 01:01:00  the last old answer for c expires
+      day 0 02:30:00  the last old answer for b expires
+      Forwarding can safely stop at day 0 02:30:01, because of b.
+
+
+    """
+}
+
+test "the totals tell delivered mail from accepted mail, and pages from visits" {
+  lossy = three_sites.replace("delay=0s", "lose=30%").replace("every=1d", "every=1m")
+  var run = Simulation(plan_file.parse(lossy), 1)
+  run.run(hour)
+  (network, outside) = (run.network, run.outside)
+  expect network.lost > 0 and outside.pages < outside.visits
+  expect totals(run, Audit { accepted: 5, delivered: 3, held: 2 }).lines() == [
+    "Network: {network.sent} sent, {network.lost} lost, 0 repeated.",
+    "Visits: {outside.visits} made, {outside.pages} pages received.",
+    "Mail: {outside.written} written, 5 accepted, 3 delivered once on the new machine, 2 still on the old one.",
+  ]
+}
+
 test "a run that did harm says so" {
   var run = Simulation(plan_file.parse(three_sites), 1)
   run.run(day)

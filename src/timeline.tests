@@ -43,3 +43,10 @@ test "late arrivals are counted from the handover" {
   expect lines_at(2 * hour + 660, busy).last()
     == "day 0 02:11:00 the latest arrival to be forwarded (61 visits and 0 messages in all)"
 }
+
+test "the handover is dated by when it happened, however often it's reported" {
+  var run = Simulation(plan_file.parse("{text}\ncut coordinator at=2h5m for=1h"), 1)
+  run.run(4 * hour)
+  expect run.coordinator.moved.get(0) == 3 * hour + 300
+  expect move_events(run, 0).map(event => event.at) == [2 * hour, 2 * hour + 600]
+}
