@@ -72,6 +72,18 @@ pub fn Publishing.wait(edit self, length: Seconds) { @now += length }
 
 // Someone asks a server for a record, and may use the answer for all of its lifetime.
 pub fn Publishing.look_up(edit self, record: RecordId, server: ServerId) {
+  // An old answer does count, up to its last second, so the proofs below can't hold by leaving it
+  // out.
+  claim if @coordinator.plan.names.records.get(record) is some(asked)
+      and asked.kind is :address
+      and asked.servers.has(server) {
+    match @servers[server].stage(record) {
+      :original => @leads_to_old(record, @now + asked.lifetime)
+      :shortened => @leads_to_old(record, @now + asked.short_lifetime)
+      :switched => true
+    }
+  }
+
   @answers.push(Answer { record, server, issued: @now, stage: @servers[server].stage(record) })
 }
 
