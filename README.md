@@ -42,32 +42,54 @@ A NODE is a name server, `old-machine`, `new-machine` or `coordinator`.
 
 ## What's proved
 
-- **The safe time** (src/ledger.stet, src/coordinator.stet). The coordinator orders the shutdown
-  exactly when it has heard that every site has moved, and nobody could still arrive with an old
-  answer. That covers any chain of names, and answers from before a lifetime was shortened. A server
-  counts as giving the long lifetime and the old address until its confirmation is in the ledger.
+The command doesn't run src/publishing.stet, src/handover.stet or src/cutover.stet. They join its
+real nodes by a network that may lose, delay, repeat or reorder any message, with crashes at any
+time, and the first four points hold for every plan and every such run.
+
+- **No visitor finds the old machine gone** (src/cutover.stet). Once it's off, no visitor or sender
+  is on the way to it, and no answer that a name server really gave still leads there. That covers
+  any chain of names, and answers from before a lifetime was shortened.
+- **Nobody is given the new address too early** (src/cutover.stet, src/handover.stet). No server gives
+  it until the new machine has each site whose web or mail names lead to that record, by any chain.
+  Nor is a site forwarded, or reported as moved, before the new machine has it.
+- **No accepted message is lost or delivered twice** (src/handover.stet). Each is held by the running
+  old machine or is in its new mailbox exactly once.
+- **The ledger is true** (src/publishing.stet, src/coordinator.stet). The coordinator enters just the
+  confirmations and moves that it's sent, dated when it first hears them, and is never ahead of what
+  a server publishes. A server counts as giving the long lifetime and the old address until its
+  confirmation is in the ledger. So whoever uses a real old answer arrives before the safe time.
+- **The safe times are exact for what the ledger knows** (src/safe_time.stet, src/ledger.stet). A
+  site's is the first second at which nobody could still arrive by any of its own names, and the
+  machine's is the same for all names. Nothing that's heard afterwards can make one later.
+- **The coordinator doesn't hold the move up** (src/coordinator.stet). At each tick, it asks for every
+  move that's due and every update that's allowed and unconfirmed. It orders the shutdown exactly
+  when it has heard that every site has moved, and the machine's safe time has come.
 - **The old machine only goes off when it's told to,** and never with a site to serve or mail to
   pass on (src/old_machine.stet).
-- **A name server only confirms what it has published,** and never takes that back
-  (src/name_server.stet).
-- **No accepted message is lost or delivered twice** (src/handover.stet). Each is held by the running
-  old machine or is in its new mailbox exactly once, however the machines' messages are lost,
-  repeated or reordered, and whenever they crash.
-- **No site is forwarded or reported as moved before the new machine has it** (src/handover.stet), and
-  the coordinator doesn't switch an address until each site that it lists for it is reported.
+- **A name server only confirms what it has published,** never takes that back, and only switches a
+  record that it's asked to (src/name_server.stet).
+- **A run in which the audit finds harm exits with 3,** and a run only exits with 0 if the audit
+  finds none and the old machine has shut down (src/main.stet).
 
-These assume that nodes save before they reply and keep what they saved, that nobody forges a
-confirmation, that caches obey lifetimes, and that no trip takes longer than `delay`.
+These assume that nodes save before they reply and keep what they saved, that nobody forges a message
+from a node, that caches obey lifetimes from the moment of issue, that the coordinator's clock keeps
+true time, and that no visitor's or sender's trip takes longer than `delay`.
 
 ## What's only tested
 
-- That the name servers, the coordinator and the machines keep those rules together: entering
-  confirmations in the ledger, finding the sites behind an address, and the simulator's wiring.
-  Random plans with random faults are held to a plain model of what the servers really published.
+- The simulator: its wiring of the nodes, its network, faults, caches and traffic. Random plans with
+  random faults, some of which never end, are held to a plain model of what the servers really
+  published.
 - That a move finishes once its faults end, with all accepted mail delivered, and that with no faults
-  or delay the old machine is off within a minute of the last old answer.
-- Reading plans, the timelines, and the wording of which record is to blame.
+  or delay the old machine is off within a minute of the last old answer. A name server that's lost
+  for good only holds up the addresses that it hadn't confirmed.
+- Putting the safe times into the report, and which record is named as the one to blame. Both are
+  read back from the reports of random moves, and compared with the model.
+- Reading plans, the timelines, the totals, and the wording of the reasons.
+- The audit, which is shown each kind of harm.
 
-Each run is also audited for lost or doubled mail, visitors who were turned away, and old answers
-that outlive the machine. A thousand sites take about a second, or up to a minute if the move is
-stuck and runs its full 30 days.
+## What's checked on each run
+
+The audit looks for lost or doubled mail, visitors who were turned away, and old answers that outlive
+the machine. A thousand sites take about a second, or up to a minute if the move is stuck and runs
+its full 30 days.
