@@ -236,3 +236,22 @@ test "a name server that's lost for good holds up just the addresses it hadn't c
     ]
   }
 }
+
+// The new machine is down from before the last message arrives, at 00:58, until day 2 00:25.
+const held_mail = """
+  network delay=0s
+  traffic mail-every=1m
+  name-server ns
+  address host lifetime=1h on=ns
+  site shop web=host mail=host move=10m
+  crash new-machine at=25m for=2d
+  """
+
+test "forwarding isn't safe to stop until the mail that was accepted has been passed on" {
+  expect forwarding_lines(printed(held_mail, each(hour, day))).map(line => printed_time(line))
+    == [none, none]
+
+  passed_on = 2 * day + 25 * times.minute
+  expect forwarding_lines(printed(held_mail, 3 * day)).map(line => printed_time(line))
+    == [passed_on, passed_on]
+}
