@@ -45,6 +45,12 @@ pub fn random_faults(edit rng: random.Rng) -> Text {
   text
 }
 
+// Half of the time, an outage of the new machine that's long enough for mail to outstay old answers.
+pub fn mail_fault(edit rng: random.Rng) -> Text {
+  if rng.chance(0.5) { return "" }
+  "crash new-machine at={rng.between(5000, 20_000)}s for={rng.below(30_000)}s\n"
+}
+
 // An outage that never ends. It may begin before the move, or at any stage of it.
 pub fn lasting_fault(edit rng: random.Rng, node: Str) -> Text {
   fault = if rng.chance(0.5) { "crash" } else { "cut" }
@@ -52,10 +58,14 @@ pub fn lasting_fault(edit rng: random.Rng, node: Str) -> Text {
   "{fault} {node} at={at}s\n"
 }
 
-// For each record, the last time at which anyone could have used an old answer.
+// When the old machine was last needed.
 pub data LastUses {
+  // For each record, the last time at which anyone could have used an old answer.
   published: List<Time>,  // Going by what the servers really published.
   heard: List<Time>,      // Supposing that each changed only when the coordinator heard of it.
+
+  // For each site, the last time at which the old machine was seen to hold mail.
+  held: List<Time>,
 }
 
 // Runs the move up to `limit`. The model knows nothing of the ledger's arithmetic. It watches each
@@ -65,6 +75,7 @@ pub fn run_with_model(edit run: Simulation, limit: Time) -> LastUses {
   var uses = LastUses {
     published: List.filled(records.size, 0),
     heard: List.filled(records.size, 0),
+    held: List.filled(run.coordinator.plan.sites.size, 0),
   }
 
   loop {
@@ -76,7 +87,13 @@ pub fn run_with_model(edit run: Simulation, limit: Time) -> LastUses {
       records[id].servers.map(ns => run.coordinator.ledger.confirmed(id, ns).stage())
     })
 
+    holds_mail = List.filled_by(uses.held.size, site => not run.old_machine.held(site).is_empty())
+
     if not run.step(limit) { return uses }
+    for site, holds in holds_mail {
+      if holds { uses.held[site] = run.now }
+    }
+
     give_answers(edit uses.published, records, published, start, run.now)
     give_answers(edit uses.heard, records, heard, start, run.now)
   }

@@ -4,7 +4,9 @@ import random
 import ./names { RecordId }
 import ./plan { Plan, Site }
 import ./plan_file
-import ./random_moves { lasting_fault, latest, random_faults, random_plan, run_with_model }
+import ./random_moves {
+  LastUses, lasting_fault, latest, mail_fault, random_faults, random_plan, run_with_model,
+}
 import ./times { day, hour }
 
 // Each site is held up by a different name, and `spare`, which none uses, outlasts them all. Every
@@ -138,6 +140,9 @@ fn records_by_line(plan: Plan) -> List<List<RecordId>> {
   plan.sites.map(site => records_used(plan, site)) + [everything]
 }
 
+// The last time at which the old machine held mail, for each of `forwarding_lines`.
+fn held_by_line(uses: LastUses) -> List<Time> { uses.held + [latest(uses.held)] }
+
 // Reads the time back from one of `forwarding_lines`.
 fn printed_time(line: Str) -> Time? {
   words = (try line.strip_prefix("Forwarding can safely stop at day ")).words().list()
@@ -150,7 +155,7 @@ fn printed_time(line: Str) -> Time? {
 test "through any faults, each safe time and each record to blame is the model's" (seed: u64) {
   set_time_limit(120s)
   var rng = random.new(seed)
-  plan = plan_file.parse(random_plan(edit rng) + random_faults(edit rng))
+  plan = plan_file.parse(random_plan(edit rng) + random_faults(edit rng) + mail_fault(edit rng))
   var run = Simulation(plan, seed)
   uses = run_with_model(edit run, 30 * day)
   report = text(run, Audit.of(run), 30 * day)
@@ -173,7 +178,7 @@ test "through any faults, each safe time and each record to blame is the model's
 test "a safe time that's printed partway through a move turns out to be safe" (seed: u64) {
   set_time_limit(120s)
   var rng = random.new(seed)
-  plan = plan_file.parse(random_plan(edit rng) + random_faults(edit rng))
+  plan = plan_file.parse(random_plan(edit rng) + random_faults(edit rng) + mail_fault(edit rng))
   var whole = Simulation(plan, seed), partway = Simulation(plan, seed)
   uses = run_with_model(edit whole, 30 * day)
   end = whole.shut_down_at else panic("a move ends once its faults do")
@@ -185,6 +190,7 @@ test "a safe time that's printed partway through a move turns out to be safe" (s
     for at, records in records_by_line(plan) {
       if printed_time(lines[at]) is some(safe) {
         expect records.all(id => safe > uses.published[id] + plan.network.delay)
+        expect safe >= held_by_line(uses)[at]
       }
     }
   }
