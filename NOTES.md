@@ -25,8 +25,8 @@
 - A server's change counts from when the coordinator hears of it, and timelines show that time.
 - An answer may be used up to and including the last second of its lifetime. Forwarding lasts for
   the network's `delay` beyond that, for whoever is still on the way.
-- A safe time only says when arrivals end. The old machine may still hold mail then, and it stays on
-  until that's passed on.
+- Forwarding is only safe to stop once arrivals have ended and the new machine has confirmed all the
+  mail. So while mail is held or could still arrive, the report gives only the end of arrivals.
 - The old machine forwards every moved site until it shuts down, even past that site's safe time.
 - If several records delay the shutdown, the report names an overdue switch first, then the address
   whose site moves last, and then the last answer to expire. Of equals, it names the first declared.

@@ -58,12 +58,14 @@ time, and the first four points hold for every plan and every such run.
   confirmations and moves that it's sent, dated when it first hears them, and is never ahead of what
   a server publishes. A server counts as giving the long lifetime and the old address until its
   confirmation is in the ledger. So whoever uses a real old answer arrives before the safe time.
-- **The safe times are exact for what the ledger knows** (src/safe_time.stet, src/ledger.stet). A
-  site's is the first second at which nobody could still arrive by any of its own names, and the
-  machine's is the same for all names. Nothing that's heard afterwards can make one later.
+- **The safe times are exact for what the nodes know** (src/safe_time.stet, src/ledger.stet). A
+  site's arrivals end at the first second at which nobody could still come by any of its own names,
+  and nothing that's heard afterwards can make that later. Its safe time is then, or when its last
+  mail was passed on, if that's later. It has none while it has mail on the old machine, or could
+  still get some there. The machine's times are the same, for all names and all sites.
 - **The coordinator doesn't hold the move up** (src/coordinator.stet). At each tick, it asks for every
   move that's due and every update that's allowed and unconfirmed. It orders the shutdown exactly
-  when it has heard that every site has moved, and the machine's safe time has come.
+  when it has heard that every site has moved, and all arrivals have ended.
 - **The old machine only goes off when it's told to,** and never with a site to serve or mail to
   pass on (src/old_machine.stet).
 - **A name server only confirms what it has published,** never takes that back, and only switches a

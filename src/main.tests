@@ -54,8 +54,9 @@ test "an unfinished move exits with 1, and says what it's waiting for" with scen
         "The old machine has not shut down by day 0 01:00:00.",
       ]
 
-    expect run_plan(shop, "--until 6m").stdout.lines().last_items(2) == [
-      "Forwarding can safely stop at day 0 00:12:01.",
+    expect run_plan(shop, "--until 6m").stdout.lines().last_items(3) == [
+      "Late arrivals end at day 0 00:12:01.",
+      "Forwarding has to go on until then, and until all mail is passed on.",
       "The old machine has not shut down by day 0 00:06:00.",
     ]
 

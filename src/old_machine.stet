@@ -11,9 +11,21 @@ type Phase =
 
 // `held` is the mail that was accepted here, and that the new machine hasn't confirmed. It's the
 // site's mailbox before the move, and a queue after it.
-type Site { copy_time: Seconds, phase: Phase = :serving, held: Set<MailId> = Set() }
+type Site {
+  copy_time: Seconds,
+  phase: Phase = :serving,
+  held: Set<MailId> = Set(),
+  passed_on_at: Time = 0,
+}
 
 fn Site.is_handed_over(self) -> Bool { @phase is :forwarding and @held.is_empty() }
+
+fn Site.let_go(edit self, mail: [MailId], now: Time) {
+  claim every id: MailId { @held.has(id) == ((old @held).has(id) and not mail.has(id)) }
+
+  if mail.any(id => @held.has(id)) { @passed_on_at = now }
+  for id in mail { @held.swap_remove(id) }
+}
 
 pub type OldMachine { sites: List<Site>, pub readonly is_off: Bool = false }
   // It's never off while it has a site to serve, or mail to pass on.
@@ -29,6 +41,9 @@ pub fn OldMachine.new(copy_times: [Seconds]) -> OldMachine {
 pub fn OldMachine.is_forwarding(self, site: SiteId) -> Bool { @sites[site].phase is :forwarding }
 pub fn OldMachine.held(self, site: SiteId) -> read Set<MailId> { @sites[site].held }
 pub fn OldMachine.holds_mail(self) -> Bool { @sites.any(site => not site.held.is_empty()) }
+
+// When it last let go of one of the site's messages, or 0 if it never has.
+pub fn OldMachine.passed_on_at(self, site: SiteId) -> Time { @sites[site].passed_on_at }
 
 pub spec fn OldMachine.holds(self, site: SiteId, id: MailId) -> Bool {
   site < @sites.size and @sites[site].held.has(id)
@@ -64,6 +79,12 @@ pub fn OldMachine.receive(edit self, message: Message, now: Time) -> List<Envelo
     }
   }
 
+  // It notes the time whenever it lets go of a message, and only then.
+  claim every site in 0..@sites.size {
+    lets_go = any id: MailId { (old self).holds(site, id) and not @holds(site, id) }
+    @passed_on_at(site) == if lets_go { now } else { (old self).passed_on_at(site) }
+  }
+
   // It only goes off when it's told to.
   claim if @is_off { old @is_off or message is :shut_down }
 
@@ -86,7 +107,7 @@ pub fn OldMachine.receive(edit self, message: Message, now: Time) -> List<Envelo
       :forwarding => [Envelope { to: :coordinator, message: :moved(site) }]
     }
     :stored(site, mail) => {
-      for id in mail { @sites[site].held.swap_remove(id) }
+      @sites[site].let_go(mail, now)
       if @is_forwarding(site) { return [] }
       @sites[site].phase = :forwarding
       [Envelope { to: :coordinator, message: :moved(site) }]
@@ -124,6 +145,8 @@ pub fn OldMachine.crash(edit self) {
     @forwards(site) == (old self).forwards(site)
       and every id: MailId { @holds(site, id) == (old self).holds(site, id) }
   }
+
+  claim every site in 0..@sites.size { @passed_on_at(site) == (old self).passed_on_at(site) }
 
   for edit site in @sites {
     if site.phase is :copying(_) { site.phase = :serving }

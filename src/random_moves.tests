@@ -45,7 +45,7 @@ pub fn random_faults(edit rng: random.Rng) -> Text {
   text
 }
 
-// Half of the time, an outage of the new machine that's long enough for mail to outstay old answers.
+// Half of the time, an outage of the new machine that may leave mail waiting after arrivals end.
 pub fn mail_fault(edit rng: random.Rng) -> Text {
   if rng.chance(0.5) { return "" }
   "crash new-machine at={rng.between(5000, 20_000)}s for={rng.below(30_000)}s\n"

@@ -20,17 +20,28 @@ pub fn text(run: Simulation, audit: Audit, limit: Time) -> Text {
       out.add("  {time_text(event.at)}  {event.text}\n")
     }
 
-    safe = safe_time.of_site(run.coordinator, site, outlooks)
+    safe = safe_time.of_site(run.coordinator, run.old_machine, id, outlooks, end)
     blamed = delay.explain(run.coordinator, safe.last, outlooks).record
-    out.add("  {forwarding(safe)}, because of {blamed}.\n\n")
+    for line in forwarding(safe, ", because of {blamed}") { out.add("  {line}\n") }
+    out.add("\n")
   }
 
   out + totals(run, audit) + "\n" + verdict(run, outlooks, end)
 }
 
-fn forwarding(safe: SafeTime) -> Text {
-  at = safe.from else return "Forwarding has no safe end yet"
-  "Forwarding can safely stop at {time_text(at)}"
+// Says when forwarding can stop. If mail could make that later than the end of arrivals, each gets
+// a line. `blame` goes after whichever time the name records decide.
+fn forwarding(safe: SafeTime, blame: Str) -> List<Text> {
+  arrivals_end = safe.arrivals_end else return ["Forwarding has no safe end yet{blame}."]
+  arrivals = "Late arrivals end at {time_text(arrivals_end)}{blame}."
+  match safe.from {
+    some(at) if at == arrivals_end => ["Forwarding can safely stop at {time_text(at)}{blame}."]
+    some(at) => [
+      arrivals,
+      "Forwarding can safely stop at {time_text(at)}, when the last mail was passed on.",
+    ]
+    none => [arrivals, "Forwarding has to go on until then, and until all mail is passed on."]
+  }
 }
 
 fn totals(run: Simulation, audit: Audit) -> Text {
@@ -49,17 +60,17 @@ fn totals(run: Simulation, audit: Audit) -> Text {
 fn verdict(run: Simulation, outlooks: [Outlook], end: Time) -> Text {
   proved require run.coordinator.ledger.has_outlooks(run.coordinator.plan.names, outlooks)
 
-  safe = safe_time.of_machine(run.coordinator, outlooks)
+  safe = safe_time.of_machine(run.coordinator, run.old_machine, outlooks, end)
   cause = delay.explain(run.coordinator, safe.last, outlooks)
   var out = "Record delaying shutdown: {cause.record}\n"
   for reason in cause.reasons { out.add("  {reason}\n") }
-  out.add("{forwarding(safe)}.\n")
+  for line in forwarding(safe, "") { out.add("{line}\n") }
   if run.shut_down_at is not none {
     return "{out}The old machine shut down at {time_text(end)}.\n"
   }
 
   out.add("The old machine has not shut down by {time_text(end)}.\n")
-  if safe.from is some(at) and at <= end {
+  if safe.arrivals_end is some(at) and at <= end {
     has_mail = run.old_machine.holds_mail()
     out.add(
       if has_mail {

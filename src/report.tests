@@ -37,13 +37,38 @@ fn forwarding_lines(report: Str) -> List<Text> {
   report.lines().map(line => Text(line.trim())).filter(line => line.starts_with("Forwarding"))
 }
 
+// The same, but where mail has a line of its own, returns the one about the end of arrivals.
+fn arrival_lines(report: Str) -> List<Text> {
+  lines = report.lines().map(line => Text(line.trim()))
+  var found = List<Text>()
+  for at, line in lines {
+    if not line.starts_with("Forwarding") { continue }
+    found.push(if lines[at - 1].starts_with("Late arrivals") { lines[at - 1] } else { line })
+  }
+
+  found
+}
+
 test "a site's safe time follows all of its own names, and no others" {
-  expect forwarding_lines(printed(three_sites, each(hour, day))) == [
+  expect forwarding_lines(printed(three_sites, day)) == [
     "Forwarding can safely stop at day 0 02:01:01, because of web.",
     "Forwarding can safely stop at day 0 05:01:01, because of post.",
     "Forwarding can safely stop at day 0 03:21:01, because of apex.",
     "Forwarding can safely stop at day 0 09:01:01.",
   ]
+}
+
+test "until arrivals end, only a site that takes no mail is promised a safe time" {
+  report = printed(three_sites, hour)
+  expect arrival_lines(report) == [
+    "Forwarding can safely stop at day 0 02:01:01, because of web.",
+    "Late arrivals end at day 0 05:01:01, because of post.",
+    "Late arrivals end at day 0 03:21:01, because of apex.",
+    "Late arrivals end at day 0 09:01:01.",
+  ]
+
+  expect forwarding_lines(report)[1..]
+    .all(line => line == "Forwarding has to go on until then, and until all mail is passed on.")
 }
 
 test "a silent name server only takes the safe time from the sites that rely on it" {
@@ -143,9 +168,11 @@ fn records_by_line(plan: Plan) -> List<List<RecordId>> {
 // The last time at which the old machine held mail, for each of `forwarding_lines`.
 fn held_by_line(uses: LastUses) -> List<Time> { uses.held + [latest(uses.held)] }
 
-// Reads the time back from one of `forwarding_lines`.
+// Reads the time back from one of `forwarding_lines` or `arrival_lines`.
 fn printed_time(line: Str) -> Time? {
-  words = (try line.strip_prefix("Forwarding can safely stop at day ")).words().list()
+  time = line.strip_prefix("Forwarding can safely stop at day ")
+    else line.strip_prefix("Late arrivals end at day ")
+  words = (try time).words().list()
   parts = [words[0]] + words[1].trim_chars(ascii_set(",.")).split(':').list()
   [days, hours, minutes, seconds] =
     parts.filter_map(part => part.to_int()) else panic("it's a time")
@@ -160,11 +187,13 @@ test "through any faults, each safe time and each record to blame is the model's
   uses = run_with_model(edit run, 30 * day)
   report = text(run, Audit.of(run), 30 * day)
 
-  lines = forwarding_lines(report)
+  (lines, safe_lines) = (arrival_lines(report), forwarding_lines(report))
   expect lines.size == plan.sites.size + 1
   for at, records in records_by_line(plan) {
     last_use = latest(records.map(id => uses.heard[id]))
-    expect printed_time(lines[at]) == last_use + plan.network.delay + 1
+    arrivals_end = last_use + plan.network.delay + 1
+    expect printed_time(lines[at]) == arrivals_end
+    expect printed_time(safe_lines[at]) == max(arrivals_end, held_by_line(uses)[at])
 
     blamed = plan.names.records[records.filter(id => uses.heard[id] == last_use)[0]].name
     if at < plan.sites.size {
@@ -186,8 +215,13 @@ test "a safe time that's printed partway through a move turns out to be safe" (s
   for tenths in 0..=10 {
     limit = end * tenths / 10
     partway.run(limit)
-    lines = forwarding_lines(text(partway, Audit.of(partway), limit))
+    report = text(partway, Audit.of(partway), limit)
+    (arrivals, lines) = (arrival_lines(report), forwarding_lines(report))
     for at, records in records_by_line(plan) {
+      if printed_time(arrivals[at]) is some(arrivals_end) {
+        expect records.all(id => arrivals_end > uses.published[id] + plan.network.delay)
+      }
+
       if printed_time(lines[at]) is some(safe) {
         expect records.all(id => safe > uses.published[id] + plan.network.delay)
         expect safe >= held_by_line(uses)[at]
@@ -226,8 +260,9 @@ test "a name server that's lost for good holds up just the addresses it hadn't c
     if used.any(id => stuck.has(id)) {
       expect lines[at].starts_with("Forwarding has no safe end yet")
     } else {
-      expect printed_time(lines[at])
-        == latest(used.map(id => uses.heard[id])) + plan.network.delay + 1
+      arrivals_end = latest(used.map(id => uses.heard[id])) + plan.network.delay + 1
+      expect printed_time(arrival_lines(report)[at]) == arrivals_end
+      expect printed_time(lines[at]) == max(arrivals_end, held_by_line(uses)[at])
       expect printed_time(lines[at]) is some(safe)
         and used.all(id => safe > uses.published[id] + plan.network.delay)
     }
@@ -260,4 +295,9 @@ test "forwarding isn't safe to stop until the mail that was accepted has been pa
   passed_on = 2 * day + 25 * times.minute
   expect forwarding_lines(printed(held_mail, 3 * day)).map(line => printed_time(line))
     == [passed_on, passed_on]
+  expect printed(held_mail, 3 * day).lines().last_items(3) == [
+    "Late arrivals end at day 0 01:01:01.",
+    "Forwarding can safely stop at day 2 00:25:00, when the last mail was passed on.",
+    "The old machine shut down at day 2 00:26:00.",
+  ]
 }
