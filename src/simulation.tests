@@ -59,6 +59,12 @@ test "a name server that missed the shortening gave the long lifetime until its 
   expect shutdown_with("cut slow at=0s for=4d") == 4 * day + 2 * hour + day + minute
 }
 
+test "a lost confirmation of the short lifetime costs a minute, even if the site has moved" {
+  // The slow server shortens it at 02:00, just as it's cut off, and switches it at 03:31.
+  hurried = bakery.replace("move=3d", "move=1h")
+  expect run_plan("{hurried}\ncut slow at=2h for=1s").shut_down_at == 2 * hour + day + 2 * minute
+}
+
 test "a name server that never confirms keeps the old machine running" {
   expect shutdown_with("{each("crash", "cut")} slow at=1d") is none
 }
