@@ -190,17 +190,26 @@ fn Coordinator.updates(self) -> List<Envelope> {
   })
 }
 
+// Each server is asked for every stage that's allowed and that it hasn't confirmed.
 pub spec fn Coordinator.asks_all_that_are_behind(self, sent: [Envelope]) -> Bool {
   every id, record in @plan.names.records {
     every server in record.servers {
-      if @ledger.confirmed(id, server).stage().is_before(@wanted(id)) {
-        any envelope in sent {
-          envelope.to == :name_server(server)
-            and envelope.message is :update(versions)
-            and versions.has(Version { record: id, stage: @wanted(id) })
-        }
-      }
+      confirmed = @ledger.confirmed(id, server)
+      (record.kind is :alias(_)
+          or confirmed.stage() is not :original
+          or asks(sent, server, Version { record: id, stage: :shortened }))
+        and (not @may_switch(id)
+          or confirmed.stage() is :switched
+          or asks(sent, server, Version { record: id, stage: :switched }))
     }
+  }
+}
+
+pub spec fn asks(sent: [Envelope], server: ServerId, version: Version) -> Bool {
+  any envelope in sent {
+    envelope.to == :name_server(server)
+      and envelope.message is :update(versions)
+      and versions.has(version)
   }
 }
 
