@@ -176,10 +176,29 @@ fn Coordinator.updates(self) -> List<Envelope> {
 
   var behind = Map<ServerId, List<Version>>()
   for id, record in @plan.names.records {
-    stage = @wanted(id)
-    for server in record.servers {
-      if @ledger.confirmed(id, server).stage().is_before(stage) {
-        behind.get_or_insert(server, []).push(Version { record: id, stage })
+    invariant every _, versions in behind { @are_ready(versions) }
+    invariant every done in 0..id {
+      every server in @plan.names.records[done].servers { @lists(behind, done, server) }
+    }
+
+    wanted = @wanted(id)
+    for at, server in record.servers {
+      invariant every _, versions in behind { @are_ready(versions) }
+      invariant every done in 0..id {
+        every other in @plan.names.records[done].servers { @lists(behind, done, other) }
+      }
+
+      invariant every other in record.servers[..at] { @lists(behind, id, other) }
+
+      confirmed = @ledger.confirmed(id, server).stage()
+
+      // The short lifetime matters even once the switch is due, as it may be confirmed much sooner.
+      if confirmed is :original and wanted is not :original {
+        behind.get_or_insert(server, []).push(Version { record: id, stage: :shortened })
+      }
+
+      if confirmed is not :switched and wanted is :switched {
+        behind.get_or_insert(server, []).push(Version { record: id, stage: :switched })
       }
     }
   }
@@ -190,26 +209,44 @@ fn Coordinator.updates(self) -> List<Envelope> {
   })
 }
 
-// Each server is asked for every stage that's allowed and that it hasn't confirmed.
-pub spec fn Coordinator.asks_all_that_are_behind(self, sent: [Envelope]) -> Bool {
-  every id, record in @plan.names.records {
-    every server in record.servers {
-      confirmed = @ledger.confirmed(id, server)
-      (record.kind is :alias(_)
-          or confirmed.stage() is not :original
-          or asks(sent, server, Version { record: id, stage: :shortened }))
-        and (not @may_switch(id)
-          or confirmed.stage() is :switched
-          or asks(sent, server, Version { record: id, stage: :switched }))
+// The stage is allowed by now, and the server hasn't confirmed it.
+pub spec fn Coordinator.is_owed(self, id: RecordId, server: ServerId, stage: Stage) -> Bool {
+  record = @plan.names.records.get(id) else return false
+  confirmed = @ledger.confirmed(id, server).stage()
+  match stage {
+    :original => false
+    :shortened => record.kind is not :alias(_) and confirmed is :original
+    :switched => @may_switch(id) and confirmed is not :switched
+  }
+}
+
+// `behind` has each stage of the record that the server owes.
+spec fn Coordinator.lists(
+  self,
+  behind: Map<ServerId, List<Version>>,
+  id: RecordId,
+  server: ServerId,
+) -> Bool {
+  every stage: Stage {
+    if @is_owed(id, server, stage) {
+      behind.get(server) is some(versions) and versions.has(Version { record: id, stage })
     }
   }
 }
 
-pub spec fn asks(sent: [Envelope], server: ServerId, version: Version) -> Bool {
-  any envelope in sent {
-    envelope.to == :name_server(server)
-      and envelope.message is :update(versions)
-      and versions.has(version)
+pub spec fn Coordinator.asks_all_that_are_behind(self, sent: [Envelope]) -> Bool {
+  every id, record in @plan.names.records {
+    every server in record.servers {
+      every stage: Stage {
+        if @is_owed(id, server, stage) {
+          any envelope in sent {
+            envelope.to == :name_server(server)
+              and envelope.message is :update(versions)
+              and versions.has(Version { record: id, stage })
+          }
+        }
+      }
+    }
   }
 }
 
