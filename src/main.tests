@@ -69,6 +69,20 @@ test "an unfinished move exits with 1, and says what it's waiting for" with scen
   })
 }
 
+test "an unfinished move isn't put down to a node that has done its part" with scenarios {
+  scenarios.run(main, autostart: false, () => {
+    // The coordinator gives its order every minute.
+    expect run_plan("{shop}{each("crash", "cut")} old-machine at=11m", "--until 1h").stdout
+        .lines()
+        .last()
+      == "  It's down or cut off, so no order can reach it."
+
+    // The site moves at 00:02:00.
+    expect run_plan("{shop}crash coordinator at=90s", "--until 1h").stdout.lines().last_items(3)[0]
+      == "  It can't be switched until the coordinator hears that shop has moved."
+  })
+}
+
 test "by default, a run may last until 30 days after the last planned move" {
   plan =
     plan_file.parse("{shop}site late web=shop.example move=2d\nsite soon web=shop.example move=1h")
