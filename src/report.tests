@@ -5,7 +5,7 @@ import ./names { RecordId }
 import ./plan { Plan, Site }
 import ./plan_file
 import ./random_moves {
-  LastUses, lasting_fault, latest, mail_fault, random_faults, random_plan, run_with_model,
+  LastUses, lasting_fault, latest, mail_fault, nodes, random_faults, random_plan, run_with_model,
 }
 import ./times { day, hour }
 
@@ -276,6 +276,29 @@ test "a name server that's lost for good holds up just the addresses it hadn't c
       "The old machine has not shut down by day 3 00:00:00.",
     ]
   }
+}
+
+test "whichever node is lost for good, each reason that's given is true of the run" (seed: u64) {
+  set_time_limit(120s)
+  var rng = random.new(seed)
+  lost = each(nodes)
+  plan = plan_file.parse(random_plan(edit rng) + lasting_fault(edit rng, lost))
+  var run = Simulation(plan, seed)
+  run.run(day)
+  report = text(run, Audit.of(run), day)
+
+  for id, site in plan.sites {
+    has_moved = run.old_machine.is_forwarding(id)
+    if report.contains("until {site.name} has moved") { expect not has_moved }
+    if report.contains("hears that {site.name} has moved") {
+      expect has_moved and not run.coordinator.moved.has(id)
+    }
+  }
+
+  if report.contains("still has mail") { expect run.old_machine.holds_mail() }
+  if report.contains("waiting for the coordinator") { expect lost == "coordinator" }
+  expect report.contains("down or cut off")
+    == (lost == "old-machine" and not run.old_machine.is_off)
 }
 
 // The new machine is down from before the last message arrives, at 00:58, until day 2 00:25.
