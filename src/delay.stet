@@ -3,18 +3,17 @@
 import ./coordinator { Coordinator }
 import ./ledger { OldAnswer, Outlook }
 import ./names { RecordId }
+import ./simulation { Simulation }
 import ./times { length_text, time_text }
 
 pub data Delay { record: Text, reasons: List<Text> }
 
 // `last` is the outlook to explain, and `outlooks` has those of all the records.
-pub fn explain(coordinator: Coordinator, last: Outlook, outlooks: [Outlook]) -> Delay {
+pub fn explain(run: Simulation, last: Outlook, outlooks: [Outlook]) -> Delay {
+  coordinator = run.coordinator
   records = coordinator.plan.names.records
   match last {
-    :unconfirmed(id) => Delay {
-      record: records[id].name,
-      reasons: [why_unconfirmed(coordinator, id)],
-    }
+    :unconfirmed(id) => Delay { record: records[id].name, reasons: [why_unconfirmed(run, id)] }
     :ends_with(answer) => Delay {
       record: records[answer.record].name,
       reasons: relay(coordinator, answer, outlooks).map(link => describe(coordinator, link)),
@@ -22,10 +21,15 @@ pub fn explain(coordinator: Coordinator, last: Outlook, outlooks: [Outlook]) -> 
   }
 }
 
-fn why_unconfirmed(coordinator: Coordinator, id: RecordId) -> Text {
+fn why_unconfirmed(run: Simulation, id: RecordId) -> Text {
+  coordinator = run.coordinator
   plan = coordinator.plan
   if coordinator.last_to_move(id) is some(waited_for) {
     site = plan.sites[waited_for]
+    if run.old_machine.is_forwarding(waited_for) {
+      return "It can't be switched until the coordinator hears that {site.name} has moved."
+    }
+
     return "It can't be switched until {site.name} has moved, which is planned for {time_text(site.move_at)}."
   }
 

@@ -1,5 +1,4 @@
 import ./plan_file
-import ./simulation { Simulation }
 import ./times { Time, day, hour }
 
 const text = """
@@ -16,11 +15,7 @@ fn delay_at(limit: Time, plan_text: Str) -> Delay {
   var run = Simulation(plan_file.parse(plan_text), 1)
   run.run(limit)
   outlooks = run.coordinator.ledger.outlooks(run.coordinator.plan.names)
-  explain(
-    run.coordinator,
-    run.coordinator.delaying(outlooks) else panic("there are names"),
-    outlooks,
-  )
+  explain(run, run.coordinator.delaying(outlooks) else panic("there are names"), outlooks)
 }
 
 test "an address waits for its site, and then for its servers" {

@@ -3,6 +3,7 @@
 import ./audit { Audit }
 import ./delay
 import ./ledger { Outlook }
+import ./outages { Outages }
 import ./safe_time { SafeTime }
 import ./simulation { Simulation }
 import ./timeline
@@ -21,7 +22,7 @@ pub fn text(run: Simulation, audit: Audit, limit: Time) -> Text {
     }
 
     safe = safe_time.of_site(run.coordinator, run.old_machine, id, outlooks, end)
-    blamed = delay.explain(run.coordinator, safe.last, outlooks).record
+    blamed = delay.explain(run, safe.last, outlooks).record
     for line in forwarding(safe, ", because of {blamed}") { out.add("  {line}\n") }
     out.add("\n")
   }
@@ -61,7 +62,7 @@ fn verdict(run: Simulation, outlooks: [Outlook], end: Time) -> Text {
   proved require run.coordinator.ledger.has_outlooks(run.coordinator.plan.names, outlooks)
 
   safe = safe_time.of_machine(run.coordinator, run.old_machine, outlooks, end)
-  cause = delay.explain(run.coordinator, safe.last, outlooks)
+  cause = delay.explain(run, safe.last, outlooks)
   var out = "Record delaying shutdown: {cause.record}\n"
   for reason in cause.reasons { out.add("  {reason}\n") }
   for line in forwarding(safe, "") { out.add("{line}\n") }
@@ -70,16 +71,23 @@ fn verdict(run: Simulation, outlooks: [Outlook], end: Time) -> Text {
   }
 
   out.add("The old machine has not shut down by {time_text(end)}.\n")
-  if safe.arrivals_end is some(at) and at <= end {
-    has_mail = run.old_machine.holds_mail()
-    out.add(
-      if has_mail {
-        "  It still has mail to pass on.\n"
-      } else {
-        "  It's waiting for the coordinator's order.\n"
-      }
-    )
+  arrivals_have_ended = safe.arrivals_end is some(at) and at <= end
+  if arrivals_have_ended and run.old_machine.holds_mail() {
+    out.add("  It still has mail to pass on.\n")
+  }
+
+  if not is_old_machine_connected(run, end) {
+    out.add("  It's down or cut off, so no order can reach it.\n")
+  } else if arrivals_have_ended and not run.old_machine.holds_mail() {
+    out.add("  It's waiting for the coordinator's order.\n")
   }
 
   out
+}
+
+// The run's own outages stand at its last event, which may be before `at`.
+fn is_old_machine_connected(run: Simulation, at: Time) -> Bool {
+  var outages = Outages(run.coordinator.plan.outages)
+  _ = outages.advance(at)
+  outages.is_connected(:old_machine)
 }

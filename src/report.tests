@@ -282,7 +282,13 @@ test "whichever node is lost for good, each reason that's given is true of the r
   set_time_limit(120s)
   var rng = random.new(seed)
   lost = each(nodes)
-  plan = plan_file.parse(random_plan(edit rng) + lasting_fault(edit rng, lost))
+  plan_text = random_plan(edit rng)
+
+  // A random time would seldom fall in the middle of the last site's copy.
+  last = plan_file.parse(plan_text).sites.max_by(site => site.move_at) else panic("there are three")
+  mid_copy = "crash {lost} at={last.move_at + last.copy_time / 2}s"
+  fault = if rng.chance(0.3) { mid_copy } else { lasting_fault(edit rng, lost) }
+  plan = plan_file.parse(plan_text + fault)
   var run = Simulation(plan, seed)
   run.run(day)
   report = text(run, Audit.of(run), day)
