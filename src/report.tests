@@ -330,3 +330,18 @@ test "forwarding isn't safe to stop until the mail that was accepted has been pa
     "The old machine shut down at day 2 00:26:00.",
   ]
 }
+
+test "a visit counts once, however often the network repeats it" {
+  plan_text = """
+    network delay=0s repeat=100%
+    traffic visit-every=1s
+    name-server ns
+    address host lifetime=1h on=ns
+    site shop web=host move=0s copy=1m
+    """
+
+  // There's a visit in each second, and forwarding begins at 00:01:00.
+  report = printed(plan_text, 100)
+  expect report.lines().has("Visits: 100 made, 100 pages received.")
+  expect report.contains("(41 visits and 0 messages in all)")
+}
