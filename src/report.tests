@@ -345,3 +345,18 @@ test "a visit counts once, however often the network repeats it" {
   expect report.lines().has("Visits: 100 made, 100 pages received.")
   expect report.contains("(41 visits and 0 messages in all)")
 }
+
+fn without_network(report: Str) -> Text {
+  report.lines().filter(line => not line.starts_with("Network:")).join("\n")
+}
+
+test "on a network with no delay or loss, repeats only change the line about the network" (
+  seed: u64,
+) {
+  set_time_limit(120s)
+  var rng = random.new(seed)
+  plan_text = random_plan(edit rng) + "network delay=0s"
+  limit = rng.below(30_000)
+  repeating = printed("{plan_text} repeat={rng.between(1, 100)}%", limit)
+  expect without_network(repeating) == without_network(printed(plan_text, limit))
+}
