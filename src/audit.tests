@@ -52,7 +52,7 @@ test "with no faults, the old machine is off within a minute of the last old ans
   last_use = latest(run_with_model(edit run, 30 * day).published)
 
   expect run.shut_down_at is some(at) and last_use < at <= last_use + minute
-  expect run.outside.pages == run.outside.visits
+  expect run.outside.pages() == run.outside.visits()
   expect Audit.of(run) == Audit { accepted: run.outside.written, delivered: run.outside.written }
 }
 

@@ -1,13 +1,13 @@
 // An observer's record of what happened to each site. No node reads it.
 
-import ./messages { Envelope, MailId, SiteId }
+import ./messages { Envelope, MailId, VisitId }
 import ./times { Time }
 
 pub data SiteHistory {
   copy_began: Time? = none,
   handed_over: Time? = none,
   accepted: Set<MailId> = Set(),  // Even if the sender never heard so.
-  late_visits: Size = 0,
+  late_visits: Set<VisitId> = Set(),
   late_mail: Set<MailId> = Set(),
   last_late_arrival: Time? = none,
   stranded: Size = 0,   // Requests that found the old machine off.
@@ -25,8 +25,12 @@ pub fn History.note(edit self, arrival: Envelope, replies: [Envelope], now: Time
   if arrival.to is :old_machine {
     match arrival.message {
       :move(site) => @sites[site].copy_began = @sites[site].copy_began else now
-      :visit(site) => @note_request(site, none, replies, now)
-      :mail(site, id) => @note_request(site, id, replies, now)
+      :visit(site, id) => if @sites[site].note_request(replies, now) {
+        @sites[site].late_visits.add(id)
+      }
+      :mail(site, id) => if @sites[site].note_request(replies, now) {
+        @sites[site].late_mail.add(id)
+      }
       else => {}
     }
   }
@@ -41,12 +45,10 @@ pub fn History.note(edit self, arrival: Envelope, replies: [Envelope], now: Time
   }
 }
 
-// Notes a visit, or a message, that reached the old machine.
-fn History.note_request(edit self, site: SiteId, mail: MailId?, replies: [Envelope], now: Time) {
-  edit history = @sites[site]
-  if replies.is_empty() { history.stranded += 1 }
-  if replies.any(reply => reply.to is :new_machine) {
-    history.last_late_arrival = now
-    if mail is some(id) { history.late_mail.add(id) } else { history.late_visits += 1 }
-  }
+// Notes a visit, or a message, that reached the old machine. Returns whether it was forwarded.
+fn SiteHistory.note_request(edit self, replies: [Envelope], now: Time) -> Bool {
+  if replies.is_empty() { @stranded += 1 }
+  is_forwarded = replies.any(reply => reply.to is :new_machine)
+  if is_forwarded { @last_late_arrival = now }
+  is_forwarded
 }

@@ -2,8 +2,9 @@
 
 import ./names { RecordId, ServerId, Stage }
 
-pub type SiteId = Size  // A position in the plan's list of sites.
-pub type MailId = Size  // A message keeps its id each time that it's sent.
+pub type SiteId = Size   // A position in the plan's list of sites.
+pub type VisitId = Size  // Tells a new visit from the network's repeat of one.
+pub type MailId = Size   // A message keeps its id each time that it's sent.
 
 pub type Node =
   | coordinator
@@ -22,8 +23,8 @@ pub type Message =
   | shut_down  // To the old machine: nobody else can be on their way.
   | transfer(SiteId, List<MailId>)  // To the new machine: host this site, and deliver this mail.
   | stored(SiteId, List<MailId>)  // To the old machine: the site and this mail are on disk.
-  | visit(SiteId)  // To a machine: show this site.
-  | page(SiteId)  // To a visitor: here it is.
+  | visit(SiteId, VisitId)  // To a machine: show this site.
+  | page(SiteId, VisitId)  // To a visitor: here it is.
   | mail(SiteId, MailId)  // To a machine: deliver this.
   | accepted(SiteId, MailId)  // To a sender: it's ours now, so stop sending it.
   | no_such_site(SiteId)  // To a visitor or a sender who came too early.

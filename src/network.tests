@@ -2,7 +2,7 @@
 fn arrivals(conditions: Conditions) -> List<Packet> {
   var network = Network(conditions, random.new(1)), packets = List<Packet>()
   for site in 0..1000 {
-    network.send(Envelope { to: :old_machine, message: :visit(site) }, 100)
+    network.send(Envelope { to: :old_machine, message: :visit(site, 0) }, 100)
   }
 
   expect network.next_by(99) is none

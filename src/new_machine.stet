@@ -57,10 +57,10 @@ pub fn NewMachine.receive(edit self, message: Message) -> List<Envelope> {
       for id in mail { @sites[site].deliver(id) }
       [Envelope { to: :old_machine, message: :stored(site, mail) }]
     }
-    :visit(site) | :mail(site, _) if not @sites[site].is_installed => {
+    :visit(site, _) | :mail(site, _) if not @sites[site].is_installed => {
       [Envelope { to: :outside, message: :no_such_site(site) }]
     }
-    :visit(site) => [Envelope { to: :outside, message: :page(site) }]
+    :visit(site, id) => [Envelope { to: :outside, message: :page(site, id) }]
     :mail(site, id) => {
       @sites[site].deliver(id)
       [Envelope { to: :outside, message: :accepted(site, id) }]

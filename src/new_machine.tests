@@ -4,11 +4,11 @@ fn replies(edit machine: NewMachine, message: Message) -> List<Message> {
 
 test "a site is only served once it has been transferred" {
   var machine = NewMachine(2)
-  expect replies(edit machine, :visit(1)) == [:no_such_site(1)]
+  expect replies(edit machine, :visit(1, 0)) == [:no_such_site(1)]
   expect replies(edit machine, :mail(1, 5)) == [:no_such_site(1)]
   expect replies(edit machine, :transfer(1, [])) == [:stored(1, [])]
-  expect replies(edit machine, :visit(1)) == [:page(1)]
-  expect replies(edit machine, :visit(0)) == [:no_such_site(0)]
+  expect replies(edit machine, :visit(1, 0)) == [:page(1, 0)]
+  expect replies(edit machine, :visit(0, 0)) == [:no_such_site(0)]
   expect machine.mailbox(1).is_empty()
 }
 

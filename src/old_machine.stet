@@ -91,8 +91,8 @@ pub fn OldMachine.receive(edit self, message: Message, now: Time) -> List<Envelo
   if @is_off { return [] }
 
   match message {
-    :visit(site) if @is_forwarding(site) => [Envelope { to: :new_machine, message }]
-    :visit(site) => [Envelope { to: :outside, message: :page(site) }]
+    :visit(site, _) if @is_forwarding(site) => [Envelope { to: :new_machine, message }]
+    :visit(site, id) => [Envelope { to: :outside, message: :page(site, id) }]
     :mail(site, id) => {
       @sites[site].held.add(id)
       receipt = Envelope { to: :outside, message: :accepted(site, id) }

@@ -14,7 +14,7 @@ test "a site is served while it's copied, and its mailbox goes with it" {
   expect replies(edit machine, :mail(0, 1)) == [:accepted(0, 1)]
   expect replies(edit machine, :move(0), 10) == []
   expect replies(edit machine, :move(0), 70) == []
-  expect replies(edit machine, :visit(0)) == [:page(0)]
+  expect replies(edit machine, :visit(0, 0)) == [:page(0, 0)]
   expect machine.tick(109) == []
   expect machine.tick(110) == [transfer(0, [1])]
 
@@ -37,7 +37,7 @@ test "a crash restarts the copy, and keeps the mail" {
 
 test "late arrivals are forwarded, and mail is sent until it's confirmed" {
   var machine = forwarding_machine()
-  expect machine.receive(:visit(0), 0) == [Envelope { to: :new_machine, message: :visit(0) }]
+  expect machine.receive(:visit(0, 0), 0) == [Envelope { to: :new_machine, message: :visit(0, 0) }]
   expect replies(edit machine, :mail(0, 1)) == [:accepted(0, 1), :transfer(0, [1])]
   machine.crash()
   expect machine.tick(60) == [transfer(0, [1])]

@@ -24,8 +24,7 @@ pub type Outside {
   pub readonly resolvers: Resolvers,
   errands: Heap<Errand> = Heap(),
   errand_count: Size = 0,
-  pub readonly visits: Size = 0,
-  pub readonly pages: Size = 0,
+  got_page: List<Bool> = [],  // For each visit, by its id.
   pub readonly written: Size = 0,
   pub readonly unacknowledged: Set<MailId> = Set(),
 }
@@ -49,6 +48,9 @@ pub fn Outside.look_up_everything(edit self, servers: [NameServer]) {
   }
 }
 
+pub fn Outside.visits(self) -> Size { @got_page.size }
+pub fn Outside.pages(self) -> Size { @got_page.count(got => got) }
+
 pub fn Outside.next_time(self) -> Time? { @errands.peek()?.at }
 
 // Does what's due at `next_time`, and returns the request to send, if it comes to that.
@@ -56,7 +58,7 @@ pub fn Outside.act(edit self, servers: [NameServer], is_up: fn(ServerId) -> Bool
   errand = @errands.pop(is_earlier) else panic("next_time said that something is due")
   request = try @request(errand)
   site = @plan.sites[errand.site]
-  names: [RecordId] = if request is :visit(_) { site.web } else { site.mail }
+  names: [RecordId] = if request is :visit(_, _) { site.web } else { site.mail }
   name = @rng.choice(names) else panic("a site only gets traffic that it has a name for")
   machine = try @resolvers.look_up(@rng.below(provider_count), name, servers, is_up, errand.at)
   to: Node = if machine is :old_machine { :old_machine } else { :new_machine }
@@ -65,7 +67,7 @@ pub fn Outside.act(edit self, servers: [NameServer], is_up: fn(ServerId) -> Bool
 
 pub fn Outside.receive(edit self, message: Message) {
   match message {
-    :page(_) => @pages += 1
+    :page(_, id) => @got_page[id] = true
     :accepted(_, id) => _ = @unacknowledged.swap_remove(id)
     else => {}
   }
@@ -76,9 +78,10 @@ fn Outside.request(edit self, errand: Errand) -> Message? {
   (now, site) = (errand.at, errand.site)
   match errand.action {
     :visit => {
-      @visits += 1
+      id = @got_page.size
+      @got_page.push(false)
       @schedule_soon(now, @plan.traffic.visit_gap, site, :visit)
-      :visit(site)
+      :visit(site, id)
     }
     :write => {
       id = @written

@@ -21,7 +21,7 @@ fn Outside.requests(edit self, limit: Time) -> List<(Time, Message)> {
 test "a site with no mail name gets only visits, about as often as planned" {
   var outside = outside_of("web=a")
   requests = outside.requests(10 * times.day)
-  expect requests.all(((_, message)) => message == :visit(0))
+  expect requests.all(((_, message)) => message is :visit(0, _))
   expect 1340 < requests.size < 1540
 }
 
@@ -55,7 +55,7 @@ fn machines_reached(site_names: Str) -> (Set<Node>, Set<Node>) {
   var visited = Set<Node>(), mailed = Set<Node>()
   for _ in 0..500 {
     request = outside.act([NameServer(0, 0), ahead], _ => true) else continue
-    if request.message is :visit(_) { visited.add(request.to) } else { mailed.add(request.to) }
+    if request.message is :visit(_, _) { visited.add(request.to) } else { mailed.add(request.to) }
   }
 
   (visited, mailed)

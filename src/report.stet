@@ -49,7 +49,7 @@ fn totals(run: Simulation, audit: Audit) -> Text {
   network = run.network
   var out = """
     Network: {network.sent} sent, {network.lost} lost, {network.repeated} repeated.
-    Visits: {run.outside.visits} made, {run.outside.pages} pages received.
+    Visits: {run.outside.visits()} made, {run.outside.pages()} pages received.
     Mail: {run.outside.written} written, {audit.accepted} accepted, {audit.delivered} delivered once on the new machine, {audit.held} still on the old one.
 
     """

@@ -48,11 +48,11 @@ test "a name server that's cut off still publishes, though the coordinator doesn
 
 test "name servers answer lookups while they're cut off, but not while they're down" {
   cut = run_plan("{bakery}\ncut quick at=0s\ncut slow at=0s").outside
-  expect cut.visits > 4000 and cut.pages == cut.visits
+  expect cut.visits() > 4000 and cut.pages() == cut.visits()
 
   // Only the first day's visitors can use what's remembered.
   crashed = run_plan("{bakery}\ncrash quick at=0s\ncrash slow at=0s").outside
-  expect crashed.visits > 4000 and 100 < crashed.pages < 200
+  expect crashed.visits() > 4000 and 100 < crashed.pages() < 200
 }
 
 test "a name server that missed the shortening gave the long lifetime until its switch" {
@@ -78,7 +78,7 @@ test "the move carries on after any other node's outage" {
 test "with no faults, each visitor gets a page and each message reaches the new mailbox" {
   simulation = run_plan(bakery)
   outside = simulation.outside
-  expect outside.visits > 400 and outside.pages == outside.visits
+  expect outside.visits() > 400 and outside.pages() == outside.visits()
   expect outside.written > 60
   expect simulation.new_machine.mailbox(0).sorted() == List.filled_by(outside.written, id => id)
 }
@@ -93,10 +93,10 @@ fn hurried_bakery_at(now: Time) -> Simulation {
 
 test "the audit notices a shutdown that comes too soon" {
   var simulation = hurried_bakery_at(10 * hour)
-  expect not Audit.of(simulation).found_harm() and simulation.history.sites[0].late_visits > 0
+  expect not Audit.of(simulation).found_harm() and simulation.history.sites[0].late_visits.size > 0
 
   simulation.deliver(Envelope { to: :old_machine, message: :shut_down })
-  simulation.send(:outside, [Envelope { to: :old_machine, message: :visit(0) }])
+  simulation.send(:outside, [Envelope { to: :old_machine, message: :visit(0, 0) }])
   simulation.run(30 * day)
   audit = Audit.of(simulation)
   expect audit.old_answers == 12 and audit.stranded >= 1 and audit.found_harm()
@@ -115,6 +115,6 @@ test "the audit notices a lost message, and a visitor who came too early" {
   expect Audit.of(simulation) == Audit { accepted: 1, held: 1 }
 
   simulation.deliver(Envelope { to: :old_machine, message: :stored(0, [99]) })
-  simulation.deliver(Envelope { to: :new_machine, message: :visit(0) })
+  simulation.deliver(Envelope { to: :new_machine, message: :visit(0, 0) })
   expect Audit.of(simulation) == Audit { accepted: 1, lost: 1, too_early: 1 }
 }

@@ -29,7 +29,7 @@ fn move_events(run: Simulation, site: SiteId) -> List<Event> {
   }
 
   if history.last_late_arrival is some(at) {
-    visits = history.late_visits.with_noun("visit", "visits")
+    visits = history.late_visits.size.with_noun("visit", "visits")
     mail = history.late_mail.size.with_noun("message", "messages")
     events.push(Event {
       at,
