@@ -53,7 +53,8 @@ time, and the first four points hold for every plan and every such run.
   it until the new machine has each site whose web or mail names lead to that record, by any chain.
   Nor is a site forwarded, or reported as moved, before the new machine has it.
 - **No accepted message is lost or delivered twice** (src/handover.stet). Each is held by the running
-  old machine or is in its new mailbox exactly once.
+  old machine or is in its new mailbox exactly once. Neither machine files one, or passes it on,
+  under another site (src/old_machine.stet, src/new_machine.stet).
 - **The ledger is true** (src/publishing.stet, src/coordinator.stet). The coordinator enters just the
   confirmations and moves that it's sent, dated when it first hears them, and is never ahead of what
   a server publishes. A server counts as giving the long lifetime and the old address until its

@@ -122,6 +122,9 @@ pub spec fn is_entered(
 pub fn Coordinator.tick(self, now: Time) -> List<Envelope> {
   // It orders the shutdown as soon as it's safe, and no sooner.
   claim result.any(envelope => envelope.message is :shut_down) == @is_safe_to_shut_down(now)
+  claim every envelope in result {
+    if envelope.message is :shut_down { envelope.to is :old_machine }
+  }
 
   // It doesn't switch an address until each site that relies on it has moved.
   claim every envelope in result {

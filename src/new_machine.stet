@@ -51,6 +51,16 @@ pub fn NewMachine.receive(edit self, message: Message) -> List<Envelope> {
     }
   }
 
+  // A message only goes into the mailbox that it was sent to.
+  claim every site: SiteId {
+    every id: MailId {
+      if @has_once(site, id) and not (old self).has_once(site, id) {
+        message == :mail(site, id)
+          or (message is :transfer(sent_to, mail) and sent_to == site and mail.has(id))
+      }
+    }
+  }
+
   match message {
     :transfer(site, mail) => {
       @sites[site].is_installed = true

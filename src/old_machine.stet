@@ -53,6 +53,16 @@ pub spec fn OldMachine.forwards(self, site: SiteId) -> Bool {
   site < @sites.size and @sites[site].phase is :forwarding
 }
 
+pub spec fn OldMachine.passes_on_own_mail(self, sent: [Envelope]) -> Bool {
+  every envelope in sent {
+    match envelope.message {
+      :transfer(site, mail) => every id in mail { @holds(site, id) }
+      :mail(_, _) => false
+      else => true
+    }
+  }
+}
+
 pub fn OldMachine.receive(edit self, message: Message, now: Time) -> List<Envelope> {
   // It holds what it accepts, and only says that a site has moved if it's forwarding it.
   claim every envelope in result {
@@ -61,6 +71,14 @@ pub fn OldMachine.receive(edit self, message: Message, now: Time) -> List<Envelo
       :moved(site) => @forwards(site)
       :stored(_, _) => false
       else => true
+    }
+  }
+
+  // It only holds a message, and passes it on, for the site that it was sent to.
+  claim @passes_on_own_mail(result)
+  claim every site: SiteId {
+    every id: MailId {
+      if @holds(site, id) and not (old self).holds(site, id) { message == :mail(site, id) }
     }
   }
 
@@ -123,6 +141,7 @@ pub fn OldMachine.receive(edit self, message: Message, now: Time) -> List<Envelo
 // Sends whatever the new machine should have, and hasn't confirmed.
 pub fn OldMachine.tick(self, now: Time) -> List<Envelope> {
   claim every envelope in result { envelope.message is :transfer(_, _) }
+  claim @passes_on_own_mail(result)
 
   var sent = List<Envelope>()
   for id, site in @sites {
