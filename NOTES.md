@@ -7,6 +7,14 @@
   fresh lifetime, so the two add up. If in doubt, write `flat-alias`, which never stops sooner.
 - **May the owner give up on a name server that never confirms?** Here, no: forwarding goes on for
   good, and the report names the server.
+- **Should an address that no site lists be refused?** Here, it's switched at the start, with no
+  warning. If it was left out of a `mail=` by mistake, that sends mail to the new machine before the
+  site is there, and the run can't see it. Refusing it would mean removing spare records first.
+- **Is mail lost if the old machine never comes back?** Here, its disk is taken to survive. The mail
+  counts as still on the old machine, there's no safe time, and the run exits with 1. To outlive the
+  disk, a message would have to be on both machines before it's accepted.
+- **Which of several sites that are yet to move is to blame?** Here, the one with the latest `move=`.
+  Another may finish later, by a long `copy=` or lifetime, but naming it would take a forecast.
 
 ## Rules that must always hold
 1. No visitor finds the old machine gone. It forwards until every old answer that could have been
@@ -20,8 +28,8 @@
 ## Other rules
 - Lifetimes are shortened at the start of the run, and aren't restored. A site moves at its planned
   time even if the shortening isn't confirmed.
-- An address that several sites share is switched once the last of them has moved. One that no site
-  uses is switched at once, and its old answers still delay the shutdown.
+- An address that several sites share is switched once the last of them has moved. The old answers
+  of one that no site uses still delay the shutdown.
 - A server's change counts from when the coordinator hears of it, and timelines show that time.
 - An answer may be used up to and including the last second of its lifetime. Forwarding lasts for
   the network's `delay` beyond that, for whoever is still on the way.
@@ -38,6 +46,6 @@
 - A crash loses a name server's unpublished updates, and the old machine's unfinished copies.
 - A message is accepted once either machine has saved it, even if the sender never hears so. Senders
   try again after 5 minutes, and then at doubling intervals. Visitors try once, so a lost message or
-  an outage can cost a page.
+  an outage can cost a page. A visit or a page counts once, however often the network repeats it.
 - Lookups take no time, and go through twelve providers' caches, which are all full at the start.
 - Traffic stops at the shutdown, so mail that no machine has accepted by then stays with its sender.

@@ -16,6 +16,9 @@ The first run ends like this:
     Forwarding can safely stop at day 3 07:11:08.
     The old machine shut down at day 3 07:12:05.
 
+Forwarding can stop once late arrivals have ended and their mail has been passed on. If mail could
+hold it up, the report gives the end of arrivals on a line of its own.
+
 `--until` stops the run at that time, to show what it's waiting for. By default that's 30 days after
 the last planned move. `--seed` chooses the traffic and the network's faults. The exit code is 0 if
 the old machine shut down, 1 if it hadn't yet, 2 for a bad plan or option, and 3 if the run did harm,
@@ -46,15 +49,16 @@ The command doesn't run src/publishing.stet, src/handover.stet or src/cutover.st
 real nodes by a network that may lose, delay, repeat or reorder any message, with crashes at any
 time, and the first four points hold for every plan and every such run.
 
-- **No visitor finds the old machine gone** (src/cutover.stet). Once it's off, no visitor or sender
-  is on the way to it, and no answer that a name server really gave still leads there. That covers
-  any chain of names, and answers from before a lifetime was shortened.
+- **No visitor finds the old machine gone** (src/cutover.stet). Once it has shut down, no visitor or
+  sender is on the way to it, and no answer that a name server really gave still leads there. That
+  covers any chain of names, and answers from before a lifetime was shortened. A crash or a cut can
+  still cost a visitor a page.
 - **Nobody is given the new address too early** (src/cutover.stet, src/handover.stet). No server gives
   it until the new machine has each site whose web or mail names lead to that record, by any chain.
   Nor is a site forwarded, or reported as moved, before the new machine has it.
-- **No accepted message is lost or delivered twice** (src/handover.stet). Each is held by the running
-  old machine or is in its new mailbox exactly once. Neither machine files one, or passes it on,
-  under another site (src/old_machine.stet, src/new_machine.stet).
+- **No accepted message is lost or delivered twice** (src/handover.stet). Each is in its new mailbox
+  exactly once, or is on the disk of the old machine, which hasn't shut down. Neither machine files
+  one, or passes it on, under another site (src/old_machine.stet, src/new_machine.stet).
 - **The ledger is true** (src/publishing.stet, src/coordinator.stet). The coordinator enters just the
   confirmations and moves that it's sent, dated when it first hears them, and is never ahead of what
   a server publishes. A server counts as giving the long lifetime and the old address until its
@@ -76,7 +80,9 @@ time, and the first four points hold for every plan and every such run.
 
 These assume that nodes save before they reply and keep what they saved, that nobody forges a message
 from a node, that caches obey lifetimes from the moment of issue, that the coordinator's clock keeps
-true time, and that no visitor's or sender's trip takes longer than `delay`.
+true time, and that no visitor's or sender's trip takes longer than `delay`. They also trust the plan:
+each site has to list all of its names, and `lifetime=` has to be the longest that anyone may still
+remember, even if you've already shortened it by hand.
 
 ## What's only tested
 
@@ -88,11 +94,17 @@ true time, and that no visitor's or sender's trip takes longer than `delay`.
   for good only holds up the addresses that it hadn't confirmed.
 - Putting the safe times into the report, and which record is named as the one to blame. Both are
   read back from the reports of random moves, and compared with the model.
-- Reading plans, the timelines, the totals, and the wording of the reasons.
+- The reasons that are given for an unfinished move, which are compared with the state of the nodes.
+- Reading plans, the timelines, the totals, and the report's wording.
 - The audit, which is shown each kind of harm.
 
 ## What's checked on each run
 
-The audit looks for lost or doubled mail, visitors who were turned away, and old answers that outlive
-the machine. A thousand sites take about a second, or up to a minute if the move is stuck and runs
-its full 30 days.
+The audit looks for lost or doubled mail, visitors who came after the shutdown or before their site
+had moved, and old answers that outlive the machine.
+
+## Speed
+
+With the default traffic, a thousand sites take about a second, or about a minute if the move is
+stuck and runs its full 30 days. Heavy mail that can't be passed on takes longer, since all of it is
+sent again each minute. `--until` cuts such a run short.
