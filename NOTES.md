@@ -1,20 +1,9 @@
 # Notes
 
 ## Open questions
-- **Do the lifetimes along a chain of names add up?** SPEC.md doesn't say, and real providers do
-  both, so a plan says which kind each name is. Visitors follow an `alias` themselves, so only its
-  target's lifetime counts. The name server follows a `flat-alias` and gives out the address under a
-  fresh lifetime, so the two add up. If in doubt, write `flat-alias`, which never stops sooner.
-- **May the owner give up on a name server that never confirms?** Here, no: forwarding goes on for
-  good, and the report names the server.
 - **Should an address that no site lists be refused?** Here, it's switched at the start, with no
   warning. If it was left out of a `mail=` by mistake, that sends mail to the new machine before the
   site is there, and the run can't see it. Refusing it would mean removing spare records first.
-- **Is mail lost if the old machine never comes back?** Here, its disk is taken to survive. The mail
-  counts as still on the old machine, there's no safe time, and the run exits with 1. To outlive the
-  disk, a message would have to be on both machines before it's accepted.
-- **Which of several sites that are yet to move is to blame?** Here, the one with the latest `move=`.
-  Another may finish later, by a long `copy=` or lifetime, but naming it would take a forecast.
 
 ## Rules that must always hold
 1. No visitor finds the old machine gone. It forwards until every old answer that could have been
@@ -26,6 +15,13 @@
 6. I don't pay for the old machine longer than I must, and I'm told which record is to blame.
 
 ## Other rules
+- There are two kinds of alias, and only a flat alias's lifetimes add up. Visitors follow an `alias`
+  themselves, so only its target's lifetime counts. The name server follows a `flat-alias`, and gives
+  out the address under a fresh lifetime.
+- We never give up on a name server that hasn't confirmed. Forwarding goes on for good, and the
+  report names the server.
+- Mail on an old machine that never returns counts as still on it, and not as lost. There's no safe
+  time, and the run exits with 1.
 - Lifetimes are shortened at the start of the run, and aren't restored. A site moves at its planned
   time even if the shortening isn't confirmed.
 - An address that several sites share is switched once the last of them has moved. The old answers
@@ -38,6 +34,8 @@
 - The old machine forwards every moved site until it shuts down, even past that site's safe time.
 - If several records delay the shutdown, the report names an overdue switch first, then the address
   whose site moves last, and then the last answer to expire. Of equals, it names the first declared.
+- Of sites that are yet to move, the one with the latest `move=` is blamed, even if another would
+  finish later.
 - A `lifetime` under five minutes is its own default for `short`. No time may exceed 2^31 - 1
   seconds, which is DNS's limit.
 - Names ignore ASCII case and a final dot. Each name has one record, so a domain whose mail goes
