@@ -105,3 +105,99 @@ test "a bad plan or option exits with 2" with scenarios {
     expect run_command(each("", "missing")).exit_code == 2
   })
 }
+
+// Site two's website is left out, so the address that it shares would be switched two days early.
+const forgotten = """
+  name-server ns
+  address shared.ie lifetime=1h on=ns
+  alias www.one.ie to=shared.ie lifetime=1h on=ns
+  alias www.two.ie to=shared.ie lifetime=1h on=ns
+  address mail.two.ie lifetime=1h on=ns
+  site one web=www.one.ie move=1d
+  site two mail=mail.two.ie move=3d
+
+  """
+
+fn refusal(message: Str) -> CommandResult {
+  CommandResult { exit_code: 2, stderr: "move-sites: plan: {message}\n" }
+}
+
+test "a plan is refused for the first name that no site uses" with scenarios {
+  scenarios.run(main, autostart: false, () => {
+    expect run_plan(forgotten) == refusal("line 4: no site uses the name www.two.ie")
+
+    several = """
+      name-server ns
+
+      # The shop
+      address shop.ie lifetime=1h on=ns
+      address Spare.IE. lifetime=1h on=ns
+      flat-alias www.spare.ie to=spare.ie lifetime=1h on=ns
+      site shop web=shop.ie move=2d
+      address mail.shop.ie lifetime=1h on=ns
+      """
+
+    expect run_plan(several) == refusal("line 5: no site uses the name spare.ie")
+  })
+}
+
+test "every other mistake is reported before an unused name" with scenarios {
+  scenarios.run(main, autostart: false, () => {
+    expect run_plan("{forgotten}site") == refusal("line 8: site needs a name")
+    expect run_plan(forgotten.cut_text("site").0) == refusal("there's no site to move")
+    expect run_plan(forgotten, "--until soon") == run_plan(shop, "--until soon")
+  })
+}
+
+test "a name may be used only through aliases, and a name server may be idle" with scenarios {
+  scenarios.run(main, autostart: false, () => {
+    plan_text = """
+      network delay=0s
+      traffic visit-every=1000d mail-every=1000d
+      name-server ns
+      name-server idle
+      address host.ie lifetime=1h on=ns
+      flat-alias shop.ie to=host.ie lifetime=10m on=ns
+      alias mx.shop.ie to=shop.ie lifetime=1d on=ns
+      address club.ie lifetime=1h on=ns
+      site club web=club.ie move=2h
+      site shop mail=mx.shop.ie move=2h
+      crash new-machine at=2h15m
+      """
+
+    expect run_plan(plan_text) == CommandResult {
+      stdout: """
+        club
+          day 0 00:01:00  ns confirms that club.ie is shortened from 1h to 5m
+          day 0 02:00:00  copying begins
+          day 0 02:10:00  the site is on the new machine, and forwarding begins
+          day 0 02:12:00  ns confirms that club.ie is switched
+          day 0 02:15:00  the new machine crashes, for good
+          day 0 02:17:00  the last old answer for club.ie expires
+          Forwarding can safely stop at day 0 02:17:01, because of club.ie.
+
+        shop
+          day 0 00:01:00  ns confirms that host.ie is shortened from 1h to 5m
+          day 0 00:01:00  ns confirms that shop.ie is shortened from 10m to 5m
+          day 0 02:00:00  copying begins
+          day 0 02:10:00  the site is on the new machine, and forwarding begins
+          day 0 02:12:00  ns confirms that host.ie is switched
+          day 0 02:15:00  the new machine crashes, for good
+          day 0 02:17:00  the last old answer for host.ie expires
+          day 0 02:22:00  the last old answer for shop.ie expires
+          Forwarding can safely stop at day 0 02:22:01, because of shop.ie.
+
+        Network: 37 sent, 0 lost, 0 repeated.
+        Visits: 0 made, 0 pages received.
+        Mail: 0 written, 0 accepted, 0 delivered once on the new machine, 0 still on the old one.
+
+        Record delaying shutdown: shop.ie
+          At day 0 02:12:00, ns could give the old address for host.ie, to keep for 5m.
+          At day 0 02:17:00, ns could give the old address for shop.ie, to keep for 5m.
+        Forwarding can safely stop at day 0 02:22:01.
+        The old machine shut down at day 0 02:23:00.
+
+        """,
+    }
+  })
+}
