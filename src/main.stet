@@ -32,6 +32,9 @@ fn main() -> u8 {
   claim after Simulation.run(_, _) returned _ { Audit.of called }
   claim if result == 0 { Audit.of called }
 
+  // A plan only runs if each of its names is used by a site.
+  claim before Simulation.new(to_run, _) { to_run.uses_every_name() }
+
   options = cli.read<Options>("move-sites") catch e { return cli.report(e) }
   text = io.read_text(options.plan.path()) catch e { return io.report(2, "move-sites: {e}") }
   plan = plan_file.parse(text) catch e {

@@ -1,5 +1,7 @@
 // These tests run the real main on a simulated machine.
+import random
 import server/scenarios { CommandResult, run_command, write_file }
+import ./random_moves { random_plan, records_used }
 
 const shop = """
   network delay=0s
@@ -198,6 +200,30 @@ test "a name may be used only through aliases, and a name server may be idle" wi
         The old machine shut down at day 0 02:23:00.
 
         """,
+    }
+  })
+}
+
+test "a random plan runs just when its sites use every name" (seed: u64) with scenarios {
+  var rng = random.new(seed)
+  plan_text = random_plan(edit rng)
+    .lines()
+    .map(line => if rng.chance(0.3) { "# A note.\n\n{line}" } else { Text(line) })
+    .join("\n")
+
+  // A random plan calls its names n0, n1 and so on.
+  plan = plan_file.parse(plan_text)
+  used = plan.sites.flat_map(site => records_used(plan, site)).map(id => "n{id}")
+  unused = plan.names.records.map(record => record.name).filter(name => not used.has(name))
+
+  scenarios.run(main, autostart: false, () => {
+    ran = run_plan(plan_text, "--until 0s")
+    if unused.first() is some(name) {
+      at = plan_text.lines().find_where(line => line.contains(" {name} "))
+        else panic("it's declared")
+      expect ran == refusal("line {at + 1}: no site uses the name {name}")
+    } else {
+      expect ran.exit_code == 1 and ran.stderr == ""
     }
   })
 }

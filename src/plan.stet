@@ -48,6 +48,15 @@ pub spec fn Plan.relies_on(self, site: Site, record: RecordId) -> Bool {
     or any name in site.mail { @names.leads_to(name, record) }
 }
 
+// Whether some site relies on the record.
+pub spec fn Plan.is_used(self, record: RecordId) -> Bool {
+  any site in @sites { @relies_on(site, record) }
+}
+
+pub spec fn Plan.uses_every_name(self) -> Bool {
+  every id in 0..@names.records.size { @is_used(id) }
+}
+
 // Returns each record that the site's names lead through, once, in the plan's order.
 pub fn Plan.records_of(self, site: Site) -> List<RecordId> {
   claim every id: RecordId { result.has(id) == @relies_on(site, id) }

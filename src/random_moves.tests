@@ -1,7 +1,8 @@
 // Random plans and faults, and a plain model of old answers to hold their runs to.
 
 import random
-import ./names { Record, Stage }
+import ./names { Record, RecordId, Stage }
+import ./plan { Plan, Site }
 import ./simulation { Simulation }
 import ./times { Time }
 
@@ -56,6 +57,16 @@ pub fn lasting_fault(edit rng: random.Rng, node: Str) -> Text {
   fault = if rng.chance(0.5) { "crash" } else { "cut" }
   at = if rng.chance(0.1) { 0 } else { rng.below(30_000) }
   "{fault} {node} at={at}s\n"
+}
+
+// The records on the way from the site's names to their addresses, found without `records_of`.
+pub fn records_used(plan: Plan, site: Site) -> List<RecordId> {
+  var used = site.web + site.mail
+  for id, record in reverse plan.names.records {
+    if used.has(id) and record.kind is :alias(target) | :flat_alias(target) { used.push(target) }
+  }
+
+  used.sorted()
 }
 
 // When the old machine was last needed.

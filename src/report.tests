@@ -2,10 +2,11 @@
 
 import random
 import ./names { RecordId }
-import ./plan { Plan, Site }
+import ./plan { Plan }
 import ./plan_file
 import ./random_moves {
-  LastUses, lasting_fault, latest, mail_fault, nodes, random_faults, random_plan, run_with_model,
+  LastUses, lasting_fault, latest, mail_fault, nodes, random_faults, random_plan, records_used,
+  run_with_model,
 }
 import ./times { day, hour }
 
@@ -147,16 +148,6 @@ test "a run that did harm says so" {
   run.run(day)
   expect not text(run, Audit {}, day).contains("harm")
   expect text(run, Audit { doubled: 1 }, day).contains("This run did harm, which is a bug")
-}
-
-// The records on the way from the site's names to their addresses, found without `records_of`.
-fn records_used(plan: Plan, site: Site) -> List<RecordId> {
-  var used = site.web + site.mail
-  for id, record in reverse plan.names.records {
-    if used.has(id) and record.kind is :alias(target) | :flat_alias(target) { used.push(target) }
-  }
-
-  used.sorted()
 }
 
 // The records behind each of `forwarding_lines`.
