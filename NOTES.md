@@ -1,9 +1,7 @@
 # Notes
 
 ## Open questions
-- **Should an address that no site lists be refused?** Here, it's switched at the start, with no
-  warning. If it was left out of a `mail=` by mistake, that sends mail to the new machine before the
-  site is there, and the run can't see it. Refusing it would mean removing spare records first.
+None.
 
 ## Rules that must always hold
 1. No visitor finds the old machine gone. It forwards until every old answer that could have been
@@ -13,6 +11,7 @@
 4. No message is delivered twice.
 5. Nobody is sent to the new machine before their site is there.
 6. I don't pay for the old machine longer than I must, and I'm told which record is to blame.
+7. A plan runs only if each of its names is used by a site, and no plan is refused for a name that is.
 
 ## Other rules
 - There are two kinds of alias, and only a flat alias's lifetimes add up. Visitors follow an `alias`
@@ -24,8 +23,9 @@
   time, and the run exits with 1.
 - Lifetimes are shortened at the start of the run, and aren't restored. A site moves at its planned
   time even if the shortening isn't confirmed.
-- An address that several sites share is switched once the last of them has moved. The old answers
-  of one that no site uses still delay the shutdown.
+- An address that several sites share is switched once the last of them has moved.
+- Every other mistake, in the plan or in an option, is reported before an unused name. Of several
+  unused names, the first declared is given. A name server may publish nothing.
 - A server's change counts from when the coordinator hears of it, and timelines show that time.
 - An answer may be used up to and including the last second of its lifetime. Forwarding lasts for
   the network's `delay` beyond that, for whoever is still on the way.

@@ -43,6 +43,12 @@ defaults. A name has to be declared above its first use. Times are written as `9
 
 A NODE is a name server, `old-machine`, `new-machine` or `coordinator`.
 
+Every name has to be *used*: some site has it in `web=` or `mail=`, or a used alias or flat alias points
+to it. Pointing to a used name doesn't count. Otherwise the plan is refused, as in
+`line 4: no site uses the name www.two.ie`, since a forgotten name could send people to the new machine
+too early. A parked or spare name goes under a site of its own, such as
+`site parked web=spare.example move=0s`.
+
 ## What's proved
 
 The command doesn't run src/publishing.stet, src/handover.stet or src/cutover.stet. They join its
@@ -75,13 +81,15 @@ time, and the first four points hold for every plan and every such run.
   pass on (src/old_machine.stet).
 - **A name server only confirms what it has published,** never takes that back, and only switches a
   record that it's asked to (src/name_server.stet).
+- **A plan only runs if each of its names is used** (src/main.stet), and the check for that refuses no
+  other plan (src/plan_file.stet). It finds the first unused name (src/plan.stet).
 - **A run in which the audit finds harm exits with 3,** and a run only exits with 0 if the audit
   finds none and the old machine has shut down (src/main.stet).
 
 These assume that nodes save before they reply and keep what they saved, that nobody forges a message
 from a node, that caches obey lifetimes from the moment of issue, that the coordinator's clock keeps
 true time, and that no visitor's or sender's trip takes longer than `delay`. They also trust the plan:
-each site has to list all of its names, and `lifetime=` has to be the longest that anyone may still
+each name has to be declared, and listed by every site that it serves, and `lifetime=` has to be the longest that anyone may still
 remember, even if you've already shortened it by hand.
 
 ## What's only tested
@@ -95,7 +103,7 @@ remember, even if you've already shortened it by hand.
 - Putting the safe times into the report, and which record is named as the one to blame. Both are
   read back from the reports of random moves, and compared with the model.
 - The reasons that are given for an unfinished move, which are compared with the state of the nodes.
-- Reading plans, the timelines, the totals, and the report's wording.
+- Reading plans, the line that a mistake is put on, the timelines, the totals, and the report's wording.
 - The audit, which is shown each kind of harm.
 
 ## What's checked on each run

@@ -2,7 +2,7 @@ import ./names { Kind, Names, Record }
 import ./plan { Server, Site }
 
 fn record(kind: Kind) -> Record {
-  Record { name: "", kind, lifetime: 1000, short_lifetime: 10, servers: [0] }
+  Record { name: "", kind, lifetime: 1000, short_lifetime: 10, servers: [0], line_number: 1 }
 }
 
 fn site(name: RecordId, move_at: times.Seconds) -> Site {

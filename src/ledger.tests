@@ -3,7 +3,7 @@ import ./times { day, hour }
 
 // A record on servers 0 and 1, whose lifetime is shortened from a day to 300 seconds.
 fn record(kind: Kind) -> Record {
-  Record { name: "", kind, lifetime: day, short_lifetime: 300, servers: [0, 1] }
+  Record { name: "", kind, lifetime: day, short_lifetime: 300, servers: [0, 1], line_number: 1 }
 }
 
 // Record 0 is an address, and the others point to it, directly or not.

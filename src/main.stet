@@ -7,7 +7,7 @@ import cli
 import io
 import ./audit { Audit }
 import ./plan { Plan }
-import ./plan_file
+import ./plan_file { BadPlan }
 import ./report
 import ./simulation { Simulation }
 import ./times { Time }
@@ -37,20 +37,24 @@ fn main() -> u8 {
 
   options = cli.read<Options>("move-sites") catch e { return cli.report(e) }
   text = io.read_text(options.plan.path()) catch e { return io.report(2, "move-sites: {e}") }
-  plan = plan_file.parse(text) catch e {
-    io.print_error("move-sites: {options.plan.text()}: {e.message}")
-    return 2
-  }
-
+  plan = plan_file.parse(text) catch e { return refuse(options.plan, e) }
   limit = run_limit(plan, options.until) else return cli.report(
     cli.invalid("move-sites", "--until takes whole seconds, as in 90s or 2d6h")
   )
+
+  // This is last, since every other mistake is reported first.
+  plan_file.check_names(plan) catch e { return refuse(options.plan, e) }
 
   var run = Simulation(plan, options.seed)
   run.run(limit)
   audit = Audit.of(run)
   Console.print(report.text(run, audit, limit).trim_end())
   if audit.found_harm() { 3 } else if run.shut_down_at is none { 1 } else { 0 }
+}
+
+fn refuse(file: cli.File, bad: BadPlan) -> u8 {
+  io.print_error("move-sites: {file.text()}: {bad.message}")
+  2
 }
 
 fn run_limit(plan: Plan, until: Text?) -> Time? {

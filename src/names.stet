@@ -18,6 +18,7 @@ pub data Record {
   lifetime: Seconds,
   short_lifetime: Seconds,
   servers: Publishers,
+  line_number: Size,  // Where the plan declares it.
 } where short_lifetime <= lifetime
 
 // The versions that a record goes through on each of its servers, in order.

@@ -1,5 +1,5 @@
 fn record(kind: Kind) -> Record {
-  Record { name: "", kind, lifetime: 60, short_lifetime: 60, servers: [0] }
+  Record { name: "", kind, lifetime: 60, short_lifetime: 60, servers: [0], line_number: 1 }
 }
 
 test "a chain is followed to its address" {

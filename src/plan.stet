@@ -63,3 +63,19 @@ pub fn Plan.records_of(self, site: Site) -> List<RecordId> {
 
   Set.of((site.web + site.mail).flat_map(id => @names.chain(id))).into_list().sorted()
 }
+
+// Returns the first declared of the records that no site relies on.
+pub fn Plan.first_unused(self) -> RecordId? {
+  claim (result is none) == @uses_every_name()
+  claim if result is some(first) {
+    first < @names.records.size and not @is_used(first) and every id in 0..first { @is_used(id) }
+  }
+
+  var used = Set<RecordId>()
+  for site in @sites { used.extend(@records_of(site)) }
+  for id in 0..@names.records.size {
+    if not used.has(id) { return id }
+  }
+
+  none
+}

@@ -11,7 +11,8 @@ pub data BadPlan { message: Text }
 pub fn parse(text: Str) -> Plan {
   var reader = Reader {}
   for index, line_text in text.trim_prefix("\u{feff}").lines() {
-    reader.add(line_text) catch e { fail BadPlan { message: "line {index + 1}: {e.message}" } }
+    reader.line_number = index + 1
+    reader.add(line_text) catch e { fail mistake_on(reader.line_number, e.message) }
   }
 
   if reader.sites.is_empty() { fail BadPlan { message: "there's no site to move" } }
@@ -24,6 +25,20 @@ pub fn parse(text: Str) -> Plan {
     traffic: reader.traffic else plan.Traffic {},
     outages: reader.outages,
   }
+}
+
+// Refuses a name that no site uses. It was probably left out of a `web=` or a `mail=`, and its
+// address would then be switched before that site had moved.
+pub fn check_names(plan: Plan) {
+  claim succeeds == plan.uses_every_name()
+
+  id = plan.first_unused() else return
+  record = plan.names.records[id]
+  fail mistake_on(record.line_number, "no site uses the name {record.name}")
+}
+
+fn mistake_on(line_number: Size, message: Str) -> BadPlan {
+  BadPlan { message: "line {line_number}: {message}" }
 }
 
 // The names that have been declared for one kind of thing, each with its position.
@@ -44,6 +59,7 @@ fn Declared.find(self, name: Str) -> Size {
 fn Declared.find_all(self, names: [Text]) -> List<Size> { names.map(name => @find(name)) }
 
 type Reader {
+  line_number: Size = 0,
   servers: List<Server> = [],
   records: List<Record> = [],
   sites: List<Site> = [],
@@ -101,7 +117,7 @@ fn Reader.add_record(edit self, edit line: Line, kind: Kind) {
   if short_lifetime > lifetime { fail Mistake { message: "short= is longer than lifetime=" } }
 
   servers = Publishers.of(@server_ids.find_all(line.names("on"))) else panic("a list has a name")
-  @records.push(Record { name, kind, lifetime, short_lifetime, servers })
+  @records.push(Record { name, kind, lifetime, short_lifetime, servers, line_number: @line_number })
 }
 
 fn Reader.add_site(edit self, edit line: Line) {

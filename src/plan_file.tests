@@ -34,6 +34,7 @@ test "a plan is read, with its defaults" {
           lifetime: day,
           short_lifetime: 300,
           servers: [1, 0],
+          line_number: 5,
         },
         Record {
           name: "www.shop.example",
@@ -41,6 +42,7 @@ test "a plan is read, with its defaults" {
           lifetime: hour,
           short_lifetime: hour,
           servers: [0],
+          line_number: 6,
         },
         Record {
           name: "siopa.example",
@@ -48,6 +50,7 @@ test "a plan is read, with its defaults" {
           lifetime: 60,
           short_lifetime: 60,
           servers: [1],
+          line_number: 7,
         },
       ],
     },

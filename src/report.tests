@@ -12,6 +12,7 @@ import ./times { day, hour }
 
 // Each site is held up by a different name, and `spare`, which none uses, outlasts them all. Every
 // lifetime is shortened at 00:01:00, and the three sites' addresses are switched within the hour.
+// The command would refuse `spare`, but the nodes and the report have to be right for any plan.
 const three_sites = """
   network delay=0s
   traffic visit-every=1d mail-every=1d
