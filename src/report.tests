@@ -352,3 +352,53 @@ test "on a network with no delay or loss, repeats only change the line about the
   repeating = printed("{plan_text} repeat={rng.between(1, 100)}%", limit)
   expect without_network(repeating) == without_network(printed(plan_text, limit))
 }
+
+// Each node whose outage an unfinished run has to tell of, in order, with its line.
+const outage_lines: List<(Text, Text)> = [
+  ("old-machine", "  It's down or cut off, so no order can reach it."),
+  ("new-machine", "  The new machine is down or cut off."),
+  ("coordinator", "  The coordinator is down or cut off."),
+]
+
+// With no faults, the old machine is off at 00:04:00.
+const quick_move = """
+  network delay=0s
+  traffic visit-every=1000d mail-every=1000d
+  name-server ns
+  address host lifetime=1s on=ns
+  site shop web=host move=0s copy=0s
+
+  """
+
+test "an unfinished run ends with just the nodes that are out when it stops" (seed: u64) {
+  var rng = random.new(seed)
+  var plan_text = Text(quick_move), spans = List<(Text, Int, Int)>()
+
+  // There are few times, so outages often overlap, touch or take no time. Most fall between ticks.
+  for _ in 0..rng.below(8) {
+    node = if rng.chance(0.1) { "ns" } else { outage_lines[rng.below(3)].0 }
+    (at, length) = (50 * rng.below(8), 50 * rng.below(5))
+    ends = rng.chance(0.8)
+    plan_text.add("{if rng.chance(0.5) { "crash" } else { "cut" }} {node} at={at}s")
+    plan_text.add(if ends { " for={length}s\n" } else { "\n" })
+    spans.push((node, at, if ends { at + length } else { day }))
+  }
+
+  for step in 0..12 {
+    for limit in [50 * step, 50 * step + 49] {
+      report = printed(plan_text, limit)
+      is_unfinished = report.contains("has not shut down")
+      expected = outage_lines
+        .filter(((node, _)) => {
+          is_unfinished and spans.any(((out, from, to)) => out == node and from <= limit < to)
+        })
+        .map(((_, line)) => line)
+
+      lines = report.lines().map(line => Text(line))
+      expect lines.filter(line => line.contains("down or cut off")) == expected
+
+      last = expected.filter(line => line.starts_with("  The"))
+      expect lines.last_items(last.size) == last
+    }
+  }
+}
