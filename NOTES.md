@@ -12,6 +12,8 @@ None.
 5. Nobody is sent to the new machine before their site is there.
 6. I don't pay for the old machine longer than I must, and I'm told which record is to blame.
 7. A plan runs only if each of its names is used by a site, and no plan is refused for a name that is.
+8. An unfinished run tells me of each of the two machines and the coordinator that's down or cut off
+   when it stops, and never says so of one that isn't.
 
 ## Other rules
 - There are two kinds of alias, and only a flat alias's lifetimes add up. Visitors follow an `alias`
@@ -41,6 +43,7 @@ None.
 - Names ignore ASCII case and a final dot. Each name has one record, so a domain whose mail goes
   elsewhere than its website is written with its mail host's name in `mail=`.
 - Nodes do what's due, and repeat what's unconfirmed, once a minute.
+- An outage counts from its first second, and is over at `at` plus `for`.
 - A crash loses a name server's unpublished updates, and the old machine's unfinished copies.
 - A message is accepted once either machine has saved it, even if the sender never hears so. Senders
   try again after 5 minutes, and then at doubling intervals. Visitors try once, so a lost message or

@@ -24,6 +24,9 @@ the last planned move. `--seed` chooses the traffic and the network's faults. Th
 the old machine shut down, 1 if it hadn't yet, 2 for a bad plan or option, and 3 if the run did harm,
 which would be a bug.
 
+If the old machine hasn't shut down, the last lines say which of the old machine, the new machine and
+the coordinator are down or cut off when the run stops, in that order.
+
 ## A plan
 
 Each line is one of these, and `#` begins a comment. Settings in brackets are optional, and show their
@@ -103,6 +106,7 @@ remember, even if you've already shortened it by hand.
 - Putting the safe times into the report, and which record is named as the one to blame. Both are
   read back from the reports of random moves, and compared with the model.
 - The reasons that are given for an unfinished move, which are compared with the state of the nodes.
+  Which nodes it calls down or cut off is compared with random outages.
 - Reading plans, the line that a mistake is put on, the timelines, the totals, and the report's wording.
 - The audit, which is shown each kind of harm.
 

@@ -62,10 +62,10 @@ test "an unfinished move exits with 1, and says what it's waiting for" with scen
       "The old machine has not shut down by day 0 00:06:00.",
     ]
 
-    expect run_plan("{shop}crash new-machine at=4m", "--until 1h").stdout.lines().last()
-      == "  It still has mail to pass on."
-    expect run_plan("{shop}crash coordinator at=6m", "--until 1h").stdout.lines().last()
-      == "  It's waiting for the coordinator's order."
+    expect run_plan("{shop}crash new-machine at=4m", "--until 1h").stdout.lines().last_items(2)
+      == ["  It still has mail to pass on.", "  The new machine is down or cut off."]
+    expect run_plan("{shop}crash coordinator at=6m", "--until 1h").stdout.lines().last_items(2)
+      == ["  It's waiting for the coordinator's order.", "  The coordinator is down or cut off."]
     expect run_plan(shop, "--until 12m1s").stdout.lines().last()
       == "  It's waiting for the coordinator's order."
   })
@@ -80,7 +80,7 @@ test "an unfinished move isn't put down to a node that has done its part" with s
       == "  It's down or cut off, so no order can reach it."
 
     // The site moves at 00:02:00.
-    expect run_plan("{shop}crash coordinator at=90s", "--until 1h").stdout.lines().last_items(3)[0]
+    expect run_plan("{shop}crash coordinator at=90s", "--until 1h").stdout.lines().last_items(4)[0]
       == "  It can't be switched until the coordinator hears that shop has moved."
   })
 }

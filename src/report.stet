@@ -76,18 +76,16 @@ fn verdict(run: Simulation, outlooks: [Outlook], end: Time) -> Text {
     out.add("  It still has mail to pass on.\n")
   }
 
-  if not is_old_machine_connected(run, end) {
+  // The run's own outages stand at its last event, which may be before `end`.
+  var outages = Outages(run.coordinator.plan.outages)
+  _ = outages.advance(end)
+  if not outages.is_connected(:old_machine) {
     out.add("  It's down or cut off, so no order can reach it.\n")
   } else if arrivals_have_ended and not run.old_machine.holds_mail() {
     out.add("  It's waiting for the coordinator's order.\n")
   }
 
+  if not outages.is_connected(:new_machine) { out.add("  The new machine is down or cut off.\n") }
+  if not outages.is_connected(:coordinator) { out.add("  The coordinator is down or cut off.\n") }
   out
-}
-
-// The run's own outages stand at its last event, which may be before `at`.
-fn is_old_machine_connected(run: Simulation, at: Time) -> Bool {
-  var outages = Outages(run.coordinator.plan.outages)
-  _ = outages.advance(at)
-  outages.is_connected(:old_machine)
 }

@@ -270,6 +270,13 @@ test "a name server that's lost for good holds up just the addresses it hadn't c
   }
 }
 
+// Each node whose outage an unfinished run has to tell of, in order, with its line.
+const outage_lines: List<(Text, Text)> = [
+  ("old-machine", "  It's down or cut off, so no order can reach it."),
+  ("new-machine", "  The new machine is down or cut off."),
+  ("coordinator", "  The coordinator is down or cut off."),
+]
+
 test "whichever node is lost for good, each reason that's given is true of the run" (seed: u64) {
   set_time_limit(120s)
   var rng = random.new(seed)
@@ -295,8 +302,9 @@ test "whichever node is lost for good, each reason that's given is true of the r
 
   if report.contains("still has mail") { expect run.old_machine.holds_mail() }
   if report.contains("waiting for the coordinator") { expect lost == "coordinator" }
-  expect report.contains("down or cut off")
-    == (lost == "old-machine" and not run.old_machine.is_off)
+  for (node, line) in outage_lines {
+    expect report.lines().has(line) == (lost == node and not run.old_machine.is_off)
+  }
 }
 
 // The new machine is down from before the last message arrives, at 00:58, until day 2 00:25.
@@ -352,13 +360,6 @@ test "on a network with no delay or loss, repeats only change the line about the
   repeating = printed("{plan_text} repeat={rng.between(1, 100)}%", limit)
   expect without_network(repeating) == without_network(printed(plan_text, limit))
 }
-
-// Each node whose outage an unfinished run has to tell of, in order, with its line.
-const outage_lines: List<(Text, Text)> = [
-  ("old-machine", "  It's down or cut off, so no order can reach it."),
-  ("new-machine", "  The new machine is down or cut off."),
-  ("coordinator", "  The coordinator is down or cut off."),
-]
 
 // With no faults, the old machine is off at 00:04:00.
 const quick_move = """
