@@ -86,6 +86,9 @@ time, and the first four points hold for every plan and every such run.
   record that it's asked to (src/name_server.stet).
 - **A plan only runs if each of its names is used** (src/main.stet), and the check for that refuses no
   other plan (src/plan_file.stet). It finds the first unused name (src/plan.stet).
+- **The nodes that are called down or cut off are just those that are** (src/report.stet,
+  src/outages.stet). The list of reasons for an unfinished run has the line for the old machine, the
+  new machine or the coordinator exactly if one of the plan's outages of it covers the time it's given.
 - **A run in which the audit finds harm exits with 3,** and a run only exits with 0 if the audit
   finds none and the old machine has shut down (src/main.stet).
 
@@ -106,7 +109,8 @@ remember, even if you've already shortened it by hand.
 - Putting the safe times into the report, and which record is named as the one to blame. Both are
   read back from the reports of random moves, and compared with the model.
 - The reasons that are given for an unfinished move, which are compared with the state of the nodes.
-  Which nodes it calls down or cut off is compared with random outages.
+  Printing the lines about outages, last, in order and for the time that the run stopped, is compared
+  with random outages.
 - Reading plans, the line that a mistake is put on, the timelines, the totals, and the report's wording.
 - The audit, which is shown each kind of harm.
 

@@ -2,7 +2,7 @@
 
 import ./messages { Node }
 import ./names { Names, RecordId }
-import ./times { Seconds, hour, minute }
+import ./times { Seconds, Time, hour, minute }
 
 // A name server publishes an update `lag` after it arrives.
 pub data Server { name: Text, lag: Seconds }
@@ -33,6 +33,11 @@ pub type Fault =
 // An outage with no length never ends.
 pub data Outage { fault: Fault, node: Node, at: Seconds, length: Seconds? }
 
+// An outage counts from its first second, and is over at `at` plus `length`.
+pub spec fn Outage.covers(self, time: Time) -> Bool {
+  @at <= time and (@length is not some(length) or time < @at + length)
+}
+
 pub data Plan {
   servers: List<Server> = [],
   names: Names = Names {},
@@ -40,6 +45,11 @@ pub data Plan {
   network: Conditions = Conditions {},
   traffic: Traffic = Traffic {},
   outages: List<Outage> = [],
+}
+
+// Whether the node is down or cut off at that time.
+pub spec fn Plan.is_out(self, node: Node, time: Time) -> Bool {
+  any outage in @outages { outage.node == node and outage.covers(time) }
 }
 
 // Whether one of the site's names, for its website or its mail, leads through the record.

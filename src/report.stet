@@ -3,7 +3,7 @@
 import ./audit { Audit }
 import ./delay
 import ./ledger { Outlook }
-import ./outages { Outages }
+import ./outages
 import ./safe_time { SafeTime }
 import ./simulation { Simulation }
 import ./timeline
@@ -71,21 +71,36 @@ fn verdict(run: Simulation, outlooks: [Outlook], end: Time) -> Text {
   }
 
   out.add("The old machine has not shut down by {time_text(end)}.\n")
+  for line in waiting_for(run, safe, end) { out.add("  {line}\n") }
+  out
+}
+
+const old_machine_is_out = "It's down or cut off, so no order can reach it."
+const new_machine_is_out = "The new machine is down or cut off."
+const coordinator_is_out = "The coordinator is down or cut off."
+
+// The lines that end the report of a run in which the old machine hasn't shut down.
+fn waiting_for(run: Simulation, safe: SafeTime, end: Time) -> List<Text> {
+  // It tells of each of these nodes just if it's down or cut off when the run stops.
+  claim result.has(old_machine_is_out) == run.coordinator.plan.is_out(:old_machine, end)
+  claim result.has(new_machine_is_out) == run.coordinator.plan.is_out(:new_machine, end)
+  claim result.has(coordinator_is_out) == run.coordinator.plan.is_out(:coordinator, end)
+
+  var lines = List<Text>()
   arrivals_have_ended = safe.arrivals_end is some(at) and at <= end
   if arrivals_have_ended and run.old_machine.holds_mail() {
-    out.add("  It still has mail to pass on.\n")
+    lines.push("It still has mail to pass on.")
   }
 
   // The run's own outages stand at its last event, which may be before `end`.
-  var outages = Outages(run.coordinator.plan.outages)
-  _ = outages.advance(end)
-  if not outages.is_connected(:old_machine) {
-    out.add("  It's down or cut off, so no order can reach it.\n")
+  at_end = outages.as_of(run.coordinator.plan, end)
+  if not at_end.is_connected(:old_machine) {
+    lines.push(old_machine_is_out)
   } else if arrivals_have_ended and not run.old_machine.holds_mail() {
-    out.add("  It's waiting for the coordinator's order.\n")
+    lines.push("It's waiting for the coordinator's order.")
   }
 
-  if not outages.is_connected(:new_machine) { out.add("  The new machine is down or cut off.\n") }
-  if not outages.is_connected(:coordinator) { out.add("  The coordinator is down or cut off.\n") }
-  out
+  if not at_end.is_connected(:new_machine) { lines.push(new_machine_is_out) }
+  if not at_end.is_connected(:coordinator) { lines.push(coordinator_is_out) }
+  lines
 }
