@@ -24,3 +24,11 @@ awk 'BEGIN {
 }' > chain.plan
 "$PROGRAM" chain.plan > out
 grep -qx 'Record delaying shutdown: n20000' out
+
+# Without its last link, the chain's site leaves one name unused.
+sed 's/web=n20000/web=n19999/' chain.plan > short.plan
+code=0
+"$PROGRAM" short.plan > out 2> err || code=$?
+[ $code = 2 ]
+[ ! -s out ]
+grep -q 'line 20002: no site uses the name n20000$' err
