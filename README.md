@@ -44,7 +44,8 @@ defaults. A name has to be declared above its first use. Times are written as `9
 | `crash NODE at=TIME [for=TIME]` | The node stops, and loses what it hadn't saved. With no `for`, it never returns. |
 | `cut NODE at=TIME [for=TIME]` | All its messages are lost, but a name server still answers lookups. |
 
-A NODE is a name server, `old-machine`, `new-machine` or `coordinator`.
+A NODE is a name server, `old-machine`, `new-machine` or `coordinator`. If you don't know which kind
+an alias is, write `flat-alias`, which never stops sooner.
 
 Every name has to be *used*: some site has it in `web=` or `mail=`, or a used alias or flat alias points
 to it. Pointing to a used name doesn't count. Otherwise the plan is refused, as in
@@ -95,8 +96,9 @@ time, and the first four points hold for every plan and every such run.
 These assume that nodes save before they reply and keep what they saved, that nobody forges a message
 from a node, that caches obey lifetimes from the moment of issue, that the coordinator's clock keeps
 true time, and that no visitor's or sender's trip takes longer than `delay`. They also trust the plan:
-each name has to be declared, and listed by every site that it serves, and `lifetime=` has to be the longest that anyone may still
-remember, even if you've already shortened it by hand.
+each site has to list all of its names, and `lifetime=` has to be the longest that anyone may still
+remember, even if you've already shortened it by hand. A forgotten name is only caught if the plan
+declares it and no other site uses it.
 
 ## What's only tested
 
@@ -108,9 +110,10 @@ remember, even if you've already shortened it by hand.
   for good only holds up the addresses that it hadn't confirmed.
 - Putting the safe times into the report, and which record is named as the one to blame. Both are
   read back from the reports of random moves, and compared with the model.
-- The reasons that are given for an unfinished move, which are compared with the state of the nodes.
-  Printing the lines about outages, last, in order and for the time that the run stopped, is compared
-  with random outages.
+- The other reasons that are given for an unfinished move, which are compared with the state of the
+  nodes.
+- That the lines about outages are printed last, in order, and for the time that the run stopped.
+  They're read back from runs with random outages.
 - Reading plans, the line that a mistake is put on, the timelines, the totals, and the report's wording.
 - The audit, which is shown each kind of harm.
 
