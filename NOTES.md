@@ -14,6 +14,10 @@ None.
 7. A plan runs only if each of its names is used by a site, and no plan is refused for a name that is.
 8. An unfinished run tells me of each of the two machines and the coordinator that's down or cut off
    when it stops, and never says so of one that isn't.
+9. With `--by TIME`, if every site has a latest move and none is planned later, then with no loss or
+   outage the old machine is off by TIME, whatever the seed.
+10. No latest move is earlier than it need be: at full delay, a minute more would miss the cutoff.
+11. I'm shown every address and flat alias that runs past the cutoff, and no other.
 
 ## Other rules
 - There are two kinds of alias, and only a flat alias's lifetimes add up. Visitors follow an `alias`
@@ -28,6 +32,11 @@ None.
 - An address that several sites share is switched once the last of them has moved.
 - Every other mistake, in the plan or in an option, is reported before an unused name. Of several
   unused names, the first declared is given. A name server may publish nothing.
+- A bad `--until` is reported before a bad `--by`. A cutoff at the very start is allowed.
+- With `--by`, records that end together are listed in the order they're declared, and sites that tie
+  keep the plan's order. Of names that would end last together, the first declared is blamed.
+- A site that can't make the cutoff isn't told its planned time. Its miss and the earliest end are
+  printed in full, even if they're longer than any time that a plan or `--by` can take.
 - A server's change counts from when the coordinator hears of it, and timelines show that time.
 - An answer may be used up to and including the last second of its lifetime. Forwarding lasts for
   the network's `delay` beyond that, for whoever is still on the way.
