@@ -88,7 +88,11 @@ test "an unfinished move isn't put down to a node that has done its part" with s
 test "by default, a run may last until 30 days after the last planned move" {
   plan =
     plan_file.parse("{shop}site late web=shop.example move=2d\nsite soon web=shop.example move=1h")
-  expect run_limit(plan, none) == 32 * times.day
+  expect default_limit(plan, none) == 32 * times.day
+
+  // A deadline can only make that longer.
+  expect default_limit(plan, Deadline.of(plan, 3 * times.day)) == 32 * times.day
+  expect default_limit(plan, Deadline.of(plan, 45 * times.day)) == 45 * times.day
 }
 
 test "a seed repeats its run, and another gives a different one" with scenarios {
@@ -355,5 +359,44 @@ test "an outage counts from its first second, and not once it's over" with scena
 
         """,
     }
+  })
+}
+
+const quiet = "network delay=0s\ntraffic visit-every=1000d mail-every=1000d\n"
+
+// The old machine is off at 02:18:00.
+const small_shop = """
+  name-server ns
+  address shop.ie lifetime=1h on=ns
+  site shop web=shop.ie move=2h
+
+  """
+
+test "a shutdown after --by exits with 4, and one at that very time is in time" with scenarios {
+  scenarios.run(main, autostart: false, () => {
+    expect run_plan(quiet + small_shop, "--by 2h18m").exit_code == 0
+    expect run_plan(quiet + small_shop, "--by 2h17m59s").exit_code == 4
+    expect run_plan(quiet + small_shop, "--by {each("1h", "3h")} --until 2h").exit_code == 1
+  })
+}
+
+test "--by doesn't change the run, even if it's missed" with scenarios {
+  scenarios.run(main, autostart: false, () => {
+    lossy = shop.replace("delay=0s", "lose=30%")
+    expect run_plan(lossy, "--by {each("5m", "1d")}").stdout.cut_text("Network:").1
+      == run_plan(lossy).stdout.cut_text("Network:").1
+  })
+}
+
+test "a --by that's unreadable, or puts the cutoff before the start, is refused" with scenarios {
+  scenarios.run(main, autostart: false, () => {
+    // The delay is 5s. The unused name is only reported once the options are right.
+    plan_text = "{small_shop}address spare.ie lifetime=1h on=ns"
+    ran = run_plan(plan_text, "--by={each("1m14s", "0s", "soon", "", "-1h", "90500ms", "25000d")}")
+    expect ran.exit_code == 2 and ran.stdout == "" and ran.stderr.contains("--by")
+
+    expect run_plan(plan_text, "--by 1m14s").stderr.contains("--by has to be at least 1m15s")
+    expect run_plan(plan_text, "--by 1m15s") == refusal("line 4: no site uses the name spare.ie")
+    expect run_plan(plan_text, "--by soon --until soon") == run_plan(shop, "--until soon")
   })
 }

@@ -22,8 +22,8 @@ pub fn parse(text: Str) -> Seconds? {
   Seconds.of(length.seconds())
 }
 
-// Writes a length as `parse` reads it.
-pub fn length_text(length: Seconds) -> Text {
+// Writes a length as `parse` reads it. It may be a sum that's longer than `parse` allows.
+pub fn length_text(length: Time) -> Text {
   if length == 0 { return "0s" }
 
   var text = "", left: Int = length

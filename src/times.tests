@@ -8,6 +8,7 @@ expect parse("300") is none
 
 expect length_text(90_061) == "1d1h1m1s"
 expect length_text(300) == "5m"
+expect length_text(2 * longest) == "49710d6h28m14s"
 
 expect time_text(0) == "day 0 00:00:00"
 expect time_text(2 * day + 6 * hour + 30 * minute + 9) == "day 2 06:30:09"
