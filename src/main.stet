@@ -62,7 +62,7 @@ fn main() -> u8 {
   var run = Simulation(plan, options.seed)
   run.run(limit)
   audit = Audit.of(run)
-  Console.print(report.text(run, audit, limit).trim_end())
+  Console.print(report.text(run, audit, limit, due).trim_end())
   if audit.found_harm() { return 3 }
   off_at = run.shut_down_at else return 1
   if due is some(by) and off_at > by.off_by { 4 } else { 0 }

@@ -1,6 +1,9 @@
-// The command's output: each site's timeline, the totals, and when the old machine can stop.
+// The command's output: each site's timeline or else how to meet a deadline, the totals, and when
+// the old machine can stop.
 
 import ./audit { Audit }
+import ./deadline { Deadline }
+import ./deadline_report
 import ./delay
 import ./ledger { Outlook }
 import ./outages
@@ -10,12 +13,22 @@ import ./timeline
 import ./times { Time, time_text }
 
 // `limit` is the time that the run was allowed.
-pub fn text(run: Simulation, audit: Audit, limit: Time) -> Text {
-  plan = run.coordinator.plan
-  outlooks = run.coordinator.ledger.outlooks(plan.names)
+pub fn text(run: Simulation, audit: Audit, limit: Time, due: Deadline? = none) -> Text {
+  outlooks = run.coordinator.ledger.outlooks(run.coordinator.plan.names)
   end = run.shut_down_at else limit
+  opening = match due {
+    some(by) => deadline_report.text(run.coordinator, outlooks, by) + "\n"
+    none => timelines(run, outlooks, end)
+  }
+
+  opening + totals(run, audit) + "\n" + verdict(run, outlooks, end)
+}
+
+fn timelines(run: Simulation, outlooks: [Outlook], end: Time) -> Text {
+  proved require run.coordinator.ledger.has_outlooks(run.coordinator.plan.names, outlooks)
+
   var out = ""
-  for id, site in plan.sites {
+  for id, site in run.coordinator.plan.sites {
     out.add("{site.name}\n")
     for event in timeline.events(run, id, outlooks, end) {
       out.add("  {time_text(event.at)}  {event.text}\n")
@@ -27,7 +40,7 @@ pub fn text(run: Simulation, audit: Audit, limit: Time) -> Text {
     out.add("\n")
   }
 
-  out + totals(run, audit) + "\n" + verdict(run, outlooks, end)
+  out
 }
 
 // Says when forwarding can stop. If mail could make that later than the end of arrivals, each gets

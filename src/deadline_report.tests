@@ -1,0 +1,70 @@
+// An owner acts on what's printed, so these tests read the text itself.
+
+import random
+import ./names { RecordId }
+import ./plan_file
+import ./random_moves { lasting_fault, random_faults, random_plan, run_with_model }
+import ./simulation { Simulation }
+import ./times { day, hour }
+
+fn listed(run: Simulation, cutoff: Time) -> List<Text> {
+  outlooks = run.coordinator.ledger.outlooks(run.coordinator.plan.names)
+  records(run.coordinator, outlooks, cutoff).lines()[1..].map(line => Text(line.trim()))
+}
+
+test "records with no end come first, then the latest, and never an alias" {
+  plan_text = """
+    network delay=0s
+    name-server ns
+    name-server silent
+    address early lifetime=1h on=ns
+    address late lifetime=2h on=ns
+    alias www to=late lifetime=1w on=ns
+    flat-alias equal to=late lifetime=0s on=ns
+    address stuck lifetime=1s on=silent
+    flat-alias behind to=stuck lifetime=1s on=ns
+    site shop web=early,www,equal,behind move=0s
+    cut silent at=0s
+    """
+
+  var run = Simulation(plan_file.parse(plan_text), 1)
+  run.run(day)
+  all: List<Text> = [
+    "stuck: no safe end yet",
+    "behind: no safe end yet",
+    "late: until day 0 02:01:01",
+    "equal: until day 0 02:01:01",
+    "early: until day 0 01:01:01",
+  ]
+
+  expect listed(run, hour + 60) == all
+  expect listed(run, hour + 61) == all[..4]
+  expect listed(run, 99 * day) == all[..2]
+}
+
+test "through any faults, the records that are listed are the model's" (seed: u64) {
+  set_time_limit(120s)
+  var rng = random.new(seed)
+  lost = if rng.chance(0.3) { lasting_fault(edit rng, "ns0") } else { "" }
+  plan = plan_file.parse(random_plan(edit rng) + random_faults(edit rng) + lost)
+  var run = Simulation(plan, seed)
+  uses = run_with_model(edit run, 3 * day)
+
+  names = plan.names.records
+  shown =
+    List.filled_by(names.size, id => RecordId(id)).filter(id => names[id].kind is not :alias(_))
+  stuck = shown.filter(id => plan.names.chain(id).any(link => {
+    names[link].kind is :address
+      and names[link].servers.any(ns => run.coordinator.ledger.confirmed(link, ns).switched is none)
+  }))
+
+  ends = uses.heard.map(last_use => last_use + plan.network.delay + 1)
+  for cutoff in shown.filter(id => not stuck.has(id)).flat_map(id => [ends[id] - 1, ends[id]])
+      + [0] {
+    late =
+      shown.filter(id => not stuck.has(id) and ends[id] > cutoff).sorted_by(id => (-ends[id], id))
+    lines = stuck.map(id => "n{id}: no safe end yet")
+      + late.map(id => "n{id}: until {time_text(ends[id])}")
+    expect listed(run, cutoff) == if lines.is_empty() { ["none"] } else { lines }
+  }
+}
