@@ -38,7 +38,8 @@ pub fn Network.send(edit self, take envelope: Envelope, now: Time) {
 }
 
 fn Network.launch(edit self, take envelope: Envelope, now: Time) {
-  arrives = now + @rng.between(0, @conditions.delay)
+  delay = @conditions.delay
+  arrives = now + if @conditions.takes_full_delay { delay } else { @rng.between(0, delay) }
   @in_flight.push(Packet { arrives, number: @next_number, envelope }, is_earlier)
   @next_number += 1
 }

@@ -19,7 +19,12 @@ pub type Percent = Int where 0 <= it <= 100
 
 // The network loses and repeats a share of the messages. None spends longer than `delay` on the
 // way.
-pub data Conditions { delay: Seconds = 5, lose: Percent = 0, repeat: Percent = 0 }
+pub data Conditions {
+  delay: Seconds = 5,
+  lose: Percent = 0,
+  repeat: Percent = 0,
+  takes_full_delay: Bool = false,  // No plan file sets this. It's for testing the forecast.
+}
 
 pub type Gap = Seconds where it > 0
 

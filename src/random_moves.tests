@@ -1,10 +1,11 @@
 // Random plans and faults, and a plain model of old answers to hold their runs to.
 
 import random
-import ./names { Record, RecordId, Stage }
+import ./names { Names, Record, RecordId, Stage }
 import ./plan { Plan, Site }
+import ./plan_file
 import ./simulation { Simulation }
-import ./times { Time }
+import ./times { Seconds, Time, day }
 
 // Chains of up to six names on three servers, which three sites share as they happen to.
 pub fn random_plan(edit rng: random.Rng) -> Text {
@@ -44,6 +45,49 @@ pub fn random_faults(edit rng: random.Rng) -> Text {
   }
 
   text
+}
+
+// A plan with no loss or outage. Waits often end on a tick or next to one, names often end
+// together, and a server may take longer than a lifetime.
+pub fn faultless_plan(edit rng: random.Rng) -> Plan {
+  var plan = plan_file.parse(random_plan(edit rng))
+  plan.network.delay =
+    Seconds(if rng.chance(0.3) { 20 * rng.below(7) } else { short_wait(edit rng) })
+  if rng.chance(0.3) { return plan }
+
+  for edit server in plan.servers {
+    server.lag = Seconds(short_wait(edit rng) * rng.between(1, 5))
+  }
+
+  for edit site in plan.sites { site.copy_time = short_wait(edit rng) }
+  plan.names = Names {
+    records: plan.names.records.map(record => {
+      lifetime = Seconds(120 * rng.below(5))
+      Record { ..record, lifetime, short_lifetime: min(lifetime, short_wait(edit rng)) }
+    }),
+  }
+
+  plan
+}
+
+fn short_wait(edit rng: random.Rng) -> Seconds {
+  waits: [Seconds] = [0, 0, 1, 19, 59, 60, 61, 120, 200]
+  waits[rng.below(waits.size)]
+}
+
+// Runs the move to its end, with every message taking the full delay.
+pub fn run_at_full_delay(take plan: Plan, seed: u64) -> Simulation {
+  plan.network.takes_full_delay = true
+  var run = Simulation(plan, seed)
+  run.run(30 * day)
+  run
+}
+
+// When late arrivals end for each record, in a run that has finished.
+pub fn arrivals_ends(run: Simulation) -> List<Time> {
+  coordinator = run.coordinator
+  coordinator.ledger.outlooks(coordinator.plan.names)
+    .map(outlook => coordinator.safe_from(outlook) else panic("the run has finished"))
 }
 
 // Half of the time, an outage of the new machine that may leave mail waiting after arrivals end.
