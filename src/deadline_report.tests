@@ -68,3 +68,48 @@ test "through any faults, the records that are listed are the model's" (seed: u6
     expect listed(run, cutoff) == if lines.is_empty() { ["none"] } else { lines }
   }
 }
+
+test "the largest miss is first, then the least time to spare, and equals keep their order" {
+  plan = plan_file.parse("""
+    network delay=0s
+    name-server ns
+    address a lifetime=1m on=ns
+    address b lifetime=2h on=ns
+    address c lifetime=3h on=ns
+    site easy web=a move=0s
+    site long web=a move=0s copy=2h
+    site on-time web=a move=46m
+    site worse web=b,c move=0s
+    site just-late web=a move=46m1s
+    site quick web=a move=55m copy=0s
+    site bad web=b move=9d
+    site worse-too web=c move=0s copy=1m
+    """)
+
+  expect moves(plan, hour).lines()[1..] == [
+    "  worse: 2h1m1s too late even if moved at once, because of c",
+    "  worse-too: 2h1m1s too late even if moved at once, because of c",
+    "  long: 1h3m1s too late even if moved at once, because of a",
+    "  bad: 1h1m1s too late even if moved at once, because of b",
+    "  just-late: move=46m, but it's planned for 46m1s",
+    "  on-time: move=46m",
+    "  quick: move=55m",
+    "  easy: move=46m",
+    "The earliest end to plan for is day 0 03:02:01.",
+  ]
+}
+
+test "a miss may be longer than any time in a plan" {
+  plan = plan_file.parse("""
+    network delay=0s
+    name-server ns
+    address a lifetime=20000d short=20000d on=ns
+    flat-alias b to=a lifetime=20000d short=20000d on=ns
+    site shop web=b move=0s
+    """)
+
+  expect moves(plan, 0).lines()[1..] == [
+    "  shop: 40000d12m1s too late even if moved at once, because of b",
+    "The earliest end to plan for is day 40000 00:13:01.",
+  ]
+}
