@@ -4,6 +4,7 @@
 // All lifetimes are shortened at the start. So a name's end only depends on the tick at which the
 // coordinator orders the switch of the address that it leads to.
 
+import ./ledger { Ledger, could_last, is_confirmed_before }
 import ./names { Record, RecordId }
 import ./plan { Plan, Server, Site }
 import ./simulation { tick_length }
@@ -14,11 +15,48 @@ pub type Forecast {
   waits: List<Time>,  // For each record, how long its slowest server takes to confirm an update.
   addresses: List<RecordId>,  // For each record, the address that it leads to.
 }
+  claim @waits.size == @plan.names.records.size
+    and every id, wait in @waits { is_slowest(@plan, @plan.names.records[id], wait) }
+  claim @addresses.size == @plan.names.records.size
+    and every id, address in @addresses { address == @plan.names.address_of(id) }
+
+spec fn is_slowest(plan: Plan, record: Record, wait: Int) -> Bool {
+  (every server in record.servers {
+    server < plan.servers.size and time_to_confirm(plan, plan.servers[server]) <= wait
+  })
+    and any server in record.servers {
+      server < plan.servers.size and time_to_confirm(plan, plan.servers[server]) == wait
+    }
+}
+
+// The last time at which anyone could use an old answer for the name, if its address's switch is
+// ordered at `ordered`.
+pub spec fn Forecast.last_use(self, id: RecordId, ordered: Int) -> Int {
+  decreases id
+  claim result >= 0
+
+  record = @plan.names.records.get(id) else return 0
+  wait = @waits[id]
+  match record.kind {
+    :address => max(wait + record.lifetime, ordered + wait + record.short_lifetime)
+    :alias(target) => @last_use(target, ordered)
+    :flat_alias(target) => {
+      old_until = @last_use(target, ordered)
+      max(min(wait, old_until) + record.lifetime, old_until + record.short_lifetime)
+    }
+  }
+}
+
+pub spec fn Forecast.arrivals_end(self, id: RecordId, ordered: Int) -> Int {
+  @last_use(id, ordered) + @plan.network.delay + 1
+}
 
 // When late arrivals end for one name.
 pub data Ending { record: RecordId, at: Time }
 
 pub fn Forecast.new(take plan: Plan) -> Forecast {
+  claim identical(result.plan, old plan)
+
   waits = plan.names.records.map(record => {
     record.servers.map(server => time_to_confirm(plan, plan.servers[server])).max()
       else panic("a record has a server")
@@ -49,6 +87,9 @@ fn time_to_confirm(plan: Plan, server: Server) -> Time {
 
 // Returns when late arrivals end for each record, if its address's switch is ordered at `ordered`.
 fn Forecast.arrivals_ends(self, ordered: Time) -> List<Time> {
+  claim result.size == @plan.names.records.size
+  claim every id, end in result { end == @arrivals_end(id, ordered) }
+
   var last_uses = List<Time>()
   for id, record in @plan.names.records {
     wait = @waits[id]
@@ -71,24 +112,88 @@ fn last_expiry(record: Record, shortened: Time, old_until: Time) -> Time {
 // Returns, at each address's id, the last to end of the names that lead to it, if its switch is
 // ordered at `ordered`. Of equals, that's the first declared.
 pub fn Forecast.last_names(self, ordered: Time) -> List<Ending> {
+  claim result.size == @plan.names.records.size
+  claim every address, last in result {
+    if @plan.names.records[address].kind is :address {
+      @is_last(address, ordered, last, result.size)
+    }
+  }
+
   ends = @arrivals_ends(ordered)
   var last = List.filled_by(ends.size, id => Ending { record: id, at: ends[id] })
   for id, address in @addresses {
+    invariant every other, ending in last { ending.record == other or ending.record < id }
+    invariant last.size == ends.size and every other, ending in last {
+      if @plan.names.records[other].kind is :address { @is_last(other, ordered, ending, id) }
+    }
+
     if ends[id] > last[address].at { last[address] = Ending { record: id, at: ends[id] } }
   }
 
   last
 }
 
+// `last` is a name that leads to the address, and none of the first `count` that do comes before
+// it.
+pub spec fn Forecast.is_last(
+  self,
+  address: RecordId,
+  ordered: Int,
+  last: Ending,
+  count: Int,
+) -> Bool {
+  last.record < @plan.names.records.size
+    and @plan.names.address_of(last.record) == address
+    and last.at == @arrivals_end(last.record, ordered)
+    and every id in 0..count {
+      if @plan.names.address_of(id) == address { last.outlasts(id, @arrivals_end(id, ordered)) }
+    }
+}
+
+// It ends after the other name, or else with it, and isn't declared later.
+pub spec fn Ending.outlasts(self, other: RecordId, at: Int) -> Bool {
+  @at > at or (@at == at and @record <= other)
+}
+
+// Late arrivals end by the cutoff for every name that leads to the address.
+pub spec fn Forecast.is_in_time(self, address: RecordId, ordered: Int, cutoff: Int) -> Bool {
+  every id in 0..@plan.names.records.size {
+    if @plan.names.address_of(id) == address { @arrivals_end(id, ordered) <= cutoff }
+  }
+}
+
 // Returns, at each address's id, the latest time to order its switch so that late arrivals end by
 // the cutoff for every name that leads to it. That's negative if even the start is too late.
 pub fn Forecast.latest_orders(self, cutoff: Time) -> List<Int> {
+  claim result.size == @plan.names.records.size
+  claim every address, latest in result {
+    every ordered: Time {
+      if @plan.names.records[address].kind is :address {
+        @is_in_time(address, ordered, cutoff) == (ordered <= latest)
+      }
+    }
+  }
+
   records = @plan.names.records
 
   // Each entry is a limit on the record's last use, until the loop makes an address's into its
   // answer. A name only points to an earlier one, so its limit is final when the loop reaches it.
   var limits = List.filled(records.size, cutoff - @plan.network.delay - 1)
   for id, record in reverse records {
+    invariant limits.size == records.size
+    invariant every address in 0..records.size {
+      every ordered: Time {
+        if records[address].kind is :address {
+          @is_in_time(address, ordered, cutoff)
+            == if address < id {
+              @keeps_limits(address, ordered, limits, id)
+            } else {
+              ordered <= limits[address]
+            }
+        }
+      }
+    }
+
     wait = @waits[id]
     match record.kind {
       :address => limits[id] = latest_old_answer(record, wait, limits[id]) - wait
@@ -102,7 +207,106 @@ pub fn Forecast.latest_orders(self, cutoff: Time) -> List<Int> {
   limits
 }
 
+// Of the first `count` names, each that leads to the address is last used within its limit.
+spec fn Forecast.keeps_limits(
+  self,
+  address: RecordId,
+  ordered: Int,
+  limits: [Int],
+  count: Int,
+) -> Bool {
+  every id in 0..min(count, limits.size) {
+    if @plan.names.address_of(id) == address { @last_use(id, ordered) <= limits[id] }
+  }
+}
+
 // The largest `old_until` for which `last_expiry` is within the limit.
 fn latest_old_answer(record: Record, shortened: Time, limit: Int) -> Int {
   limit - if shortened + record.lifetime <= limit { record.short_lifetime } else { record.lifetime }
+}
+
+// The ledger of a move whose switch of the name's address was ordered at `ordered`, if no server
+// took longer to confirm than the forecast allows.
+pub spec fn is_no_later(ledger: Ledger, plan: Plan, name: RecordId, ordered: Int) -> Bool {
+  every id, record in plan.names.records {
+    every server in record.servers {
+      if plan.names.leads_to(name, id) and record.kind is not :alias(_) {
+        confirmed = ledger.confirmed(id, server)
+        server < plan.servers.size
+          and confirmed.shortened is some(at)
+          and at <= time_to_confirm(plan, plan.servers[server])
+          and (record.kind is not :address
+            or (confirmed.switched is some(switched)
+              and switched <= ordered + time_to_confirm(plan, plan.servers[server])))
+      }
+    }
+  }
+}
+
+// If confirmations are that prompt, no old answer outlives the forecast, by the rules that the
+// coordinator goes by.
+pub proof fn no_answer_outlives(ahead: Forecast, ledger: Ledger, name: RecordId, ordered: Time) {
+  require is_no_later(ledger, ahead.plan, name, ordered)
+  decreases name
+  claim every time: Int {
+    if ledger.could_lead_to_old(ahead.plan.names, name, time) {
+      time <= ahead.last_use(name, ordered)
+    }
+  }
+
+  if ahead.plan.names.records.get(name)?.target() is some(target) {
+    no_answer_outlives(ahead, ledger, target, ordered)
+  }
+}
+
+// The same, if no server confirmed any sooner than the forecast supposes.
+pub spec fn is_no_sooner(ledger: Ledger, plan: Plan, name: RecordId, ordered: Int) -> Bool {
+  every id, record in plan.names.records {
+    every server in record.servers {
+      if plan.names.leads_to(name, id) and server < plan.servers.size {
+        wait = time_to_confirm(plan, plan.servers[server])
+        confirmed = ledger.confirmed(id, server)
+        (confirmed.shortened else wait) >= wait
+          and (confirmed.switched is not some(at) or at >= ordered + wait)
+      }
+    }
+  }
+}
+
+// If they're that slow, an old answer could be in use at any time up to the forecast.
+pub proof fn an_answer_lasts(
+  ahead: Forecast,
+  ledger: Ledger,
+  name: RecordId,
+  ordered: Time,
+  time: Time,
+) {
+  require name < ahead.plan.names.records.size and is_no_sooner(ledger, ahead.plan, name, ordered)
+  require time <= ahead.last_use(name, ordered) and time <= Int.max_value()
+  decreases name
+  claim ledger.could_lead_to_old(ahead.plan.names, name, time)
+
+  record = ahead.plan.names.records[name]
+  if record.kind is :alias(target) {
+    an_answer_lasts(ahead, ledger, target, ordered, time)
+  } else {
+    // It's the slowest server's last old answer, or else its last with the long lifetime.
+    wait = ahead.waits[name]
+    old_until = if record.target() is some(target) {
+      ahead.last_use(target, ordered)
+    } else {
+      ordered + wait
+    }
+
+    issued = min(
+      time,
+      if time <= old_until + record.short_lifetime { old_until } else { min(wait, old_until) },
+    )
+    if record.target() is some(target) { an_answer_lasts(ahead, ledger, target, ordered, issued) }
+    prove any server in record.servers {
+      confirmed = ledger.confirmed(name, server)
+      could_last(record, confirmed, issued, time)
+        and (record.kind is not :address or not is_confirmed_before(confirmed.switched, issued))
+    }
+  }
 }

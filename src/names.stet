@@ -55,6 +55,20 @@ pub spec fn Names.leads_to(self, start: RecordId, id: RecordId) -> Bool {
   }
 }
 
+// The address that a lookup of `start` ends at.
+pub spec fn Names.address_of(self, start: RecordId) -> RecordId {
+  decreases start
+
+  // It's the only address on the way.
+  claim result <= start and @leads_to(start, result)
+  claim if start < @records.size { @records[result].kind is :address }
+  claim every id, record in @records {
+    if record.kind is :address and @leads_to(start, id) { id == result }
+  }
+
+  if @records.get(start)?.target() is some(target) { @address_of(target) } else { start }
+}
+
 // Returns the record and each one that it leads to, ending with an address.
 pub fn Names.chain(self, start: RecordId) -> List<RecordId> {
   claim every id: RecordId { result.has(id) == @leads_to(start, id) }
