@@ -13,6 +13,10 @@ pub data Deadline {
 
 // Returns none if the cutoff would be before the start.
 pub fn Deadline.of(plan: Plan, off_by: Time) -> Deadline? {
+  spec cutoff = off_by - minute - 3 * plan.network.delay
+  claim (result is none) == (cutoff < 0)
+  claim if result is some(due) { due.off_by == off_by and due.cutoff == cutoff }
+
   Deadline { off_by, cutoff: try Time.of(off_by - margin(plan)) }
 }
 

@@ -112,12 +112,7 @@ fn last_expiry(record: Record, shortened: Time, old_until: Time) -> Time {
 // Returns, at each address's id, the last to end of the names that lead to it, if its switch is
 // ordered at `ordered`. Of equals, that's the first declared.
 pub fn Forecast.last_names(self, ordered: Time) -> List<Ending> {
-  claim result.size == @plan.names.records.size
-  claim every address, last in result {
-    if @plan.names.records[address].kind is :address {
-      @is_last(address, ordered, last, result.size)
-    }
-  }
+  claim @are_last_names(ordered, result)
 
   ends = @arrivals_ends(ordered)
   var last = List.filled_by(ends.size, id => Ending { record: id, at: ends[id] })
@@ -133,8 +128,15 @@ pub fn Forecast.last_names(self, ordered: Time) -> List<Ending> {
   last
 }
 
-// `last` is a name that leads to the address, and none of the first `count` that do comes before
-// it.
+pub spec fn Forecast.are_last_names(self, ordered: Int, names: [Ending]) -> Bool {
+  names.size == @plan.names.records.size and every address, last in names {
+    if @plan.names.records[address].kind is :address {
+      @is_last(address, ordered, last, names.size)
+    }
+  }
+}
+
+// `last` leads to the address, and outlasts each of the first `count` names that do.
 pub spec fn Forecast.is_last(
   self,
   address: RecordId,
@@ -165,14 +167,7 @@ pub spec fn Forecast.is_in_time(self, address: RecordId, ordered: Int, cutoff: I
 // Returns, at each address's id, the latest time to order its switch so that late arrivals end by
 // the cutoff for every name that leads to it. That's negative if even the start is too late.
 pub fn Forecast.latest_orders(self, cutoff: Time) -> List<Int> {
-  claim result.size == @plan.names.records.size
-  claim every address, latest in result {
-    every ordered: Time {
-      if @plan.names.records[address].kind is :address {
-        @is_in_time(address, ordered, cutoff) == (ordered <= latest)
-      }
-    }
-  }
+  claim @are_latest_orders(cutoff, result)
 
   records = @plan.names.records
 
@@ -205,6 +200,16 @@ pub fn Forecast.latest_orders(self, cutoff: Time) -> List<Int> {
   }
 
   limits
+}
+
+pub spec fn Forecast.are_latest_orders(self, cutoff: Int, orders: [Int]) -> Bool {
+  orders.size == @plan.names.records.size and every address, latest in orders {
+    every ordered: Time {
+      if @plan.names.records[address].kind is :address {
+        @is_in_time(address, ordered, cutoff) == (ordered <= latest)
+      }
+    }
+  }
 }
 
 // Of the first `count` names, each that leads to the address is last used within its limit.

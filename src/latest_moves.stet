@@ -2,11 +2,11 @@
 // other sites have already moved, and covers every name that leads to any of the site's addresses.
 
 import ./deadline
-import ./forecast { Ending, Forecast }
+import ./forecast { Ending, Forecast, time_to_order }
 import ./messages { SiteId }
-import ./plan { Plan }
-import ./simulation { tick_length }
-import ./times { Time }
+import ./names { RecordId }
+import ./plan { Plan, Site }
+import ./times { Seconds, Time, minute }
 
 pub data LatestMove {
   site: SiteId,
@@ -14,26 +14,90 @@ pub data LatestMove {
   at_once: Ending,  // The name that would end last with `move=0s`.
 }
 
+// The name leads to one of the site's addresses.
+pub spec fn waits_for(plan: Plan, name: RecordId, site: Site) -> Bool {
+  name < plan.names.records.size and plan.relies_on(site, plan.names.address_of(name))
+}
+
+// With this `move=`, late arrivals end by the cutoff for every name that waits for the site. A move
+// is asked for at the first tick that's no earlier.
+pub spec fn makes_cutoff(ahead: Forecast, site: Site, move_at: Int, cutoff: Int) -> Bool {
+  all_in_time(
+    ahead,
+    site,
+    move_at.ceil_div(minute) * minute + time_to_order(ahead.plan, site),
+    cutoff,
+  )
+}
+
+spec fn all_in_time(ahead: Forecast, site: Site, ordered: Int, cutoff: Int) -> Bool {
+  every name in 0..ahead.plan.names.records.size {
+    if waits_for(ahead.plan, name, site) { ahead.arrivals_end(name, ordered) <= cutoff }
+  }
+}
+
+// It's a whole minute, and the moves that make the cutoff are just those that are no later.
+pub spec fn LatestMove.is_latest(self, ahead: Forecast, cutoff: Int) -> Bool {
+  @site < ahead.plan.sites.size and (@move_at else 0) % minute == 0 and every move_at: Seconds {
+    makes_cutoff(ahead, ahead.plan.sites[@site], move_at, cutoff)
+      == (@move_at is some(latest) and move_at <= latest)
+  }
+}
+
+pub spec fn LatestMove.blames_last(self, ahead: Forecast) -> Bool {
+  ahead.plan.sites.get(@site) is some(site) and is_last(ahead, site, @at_once)
+}
+
+// A site has no latest move just if the end that's blamed is after the cutoff, so a miss is never
+// zero or less.
+pub proof fn misses_only_if_late(ahead: Forecast, move: LatestMove, cutoff: Time) {
+  require move.is_latest(ahead, cutoff) and move.blames_last(ahead)
+  claim (move.move_at is none) == (move.at_once.at > cutoff)
+
+  prove makes_cutoff(ahead, ahead.plan.sites[move.site], 0, cutoff) == (move.at_once.at <= cutoff)
+}
+
+// With `move=0s`, it's the first declared of the names that end last, and has that name's end.
+spec fn is_last(ahead: Forecast, site: Site, last: Ending) -> Bool {
+  ordered = time_to_order(ahead.plan, site)
+  waits_for(ahead.plan, last.record, site)
+    and last.at == ahead.arrivals_end(last.record, ordered)
+    and every name in 0..ahead.plan.names.records.size {
+      if waits_for(ahead.plan, name, site) {
+        last.outlasts(name, ahead.arrivals_end(name, ordered))
+      }
+    }
+}
+
 // Returns one for each site. Those that can't make it come first, the largest miss first. The rest
 // follow by how much later than planned they could move, the least first.
 pub fn of(plan: Plan, cutoff: Time) -> List<LatestMove> {
+  claim every site in 0..plan.sites.size { is_listed(result, site) }
+  claim every move in result {
+    move.is_latest(Forecast(plan), cutoff) and move.blames_last(Forecast(plan))
+  }
+
   ahead = Forecast(plan)
   orders = ahead.latest_orders(cutoff)
-  leads = plan.sites.map(site => forecast.time_to_order(plan, site))
+  leads = plan.sites.map(site => time_to_order(plan, site))
   var moves = List<LatestMove>()
 
   // Sites whose switch takes equally long to order share one pass over the names.
-  for lead in Set.of(leads) {
+  distinct = Set.of(leads).into_list()
+  for done, lead in distinct {
+    invariant every move in moves { move.is_latest(ahead, cutoff) and move.blames_last(ahead) }
+    invariant every site, own in leads {
+      if distinct[..done].has(own) { is_listed(moves, site) }
+    }
+
     last_names = ahead.last_names(lead)
     for site, own_lead in leads {
-      if own_lead != lead { continue }
-      addresses =
-        plan.records_of(plan.sites[site]).filter(id => plan.names.records[id].kind is :address)
-      order = addresses.map(id => orders[id]).min() else panic("each site has a name")
-      at_once = addresses.map(id => last_names[id]).max_by(last => (last.at, -last.record))
-        else panic("each site has a name")
-      move_at = Time.of((order - lead).floor_div(tick_length) * tick_length)
-      moves.push(LatestMove { site, move_at, at_once })
+      invariant every move in moves { move.is_latest(ahead, cutoff) and move.blames_last(ahead) }
+      invariant every other, own in leads {
+        if distinct[..done].has(own) or (own == lead and other < site) { is_listed(moves, other) }
+      }
+
+      if own_lead == lead { moves.push(of_site(ahead, site, orders, last_names)) }
     }
   }
 
@@ -43,8 +107,93 @@ pub fn of(plan: Plan, cutoff: Time) -> List<LatestMove> {
   })
 }
 
+spec fn is_listed(moves: [LatestMove], site: SiteId) -> Bool {
+  any move in moves { move.site == site }
+}
+
+fn of_site(ahead: Forecast, id: SiteId, orders: [Int], last_names: [Ending]) -> LatestMove {
+  proved require id < ahead.plan.sites.size
+  proved require ahead.are_last_names(time_to_order(ahead.plan, ahead.plan.sites[id]), last_names)
+  claim result.site == id and result.blames_last(ahead)
+  claim every cutoff: Time {
+    if ahead.are_latest_orders(cutoff, orders) { result.is_latest(ahead, cutoff) }
+  }
+
+  site = ahead.plan.sites[id]
+  LatestMove {
+    site: id,
+    move_at: latest_move(ahead, site, orders),
+    at_once: last_name(ahead, site, last_names),
+  }
+}
+
+fn latest_move(ahead: Forecast, site: Site, orders: [Int]) -> Time? {
+  claim (result else 0) % minute == 0
+  claim every cutoff: Time {
+    every move_at: Seconds {
+      if ahead.are_latest_orders(cutoff, orders) {
+        makes_cutoff(ahead, site, move_at, cutoff) == (result is some(latest) and move_at <= latest)
+      }
+    }
+  }
+
+  addresses = addresses_of(ahead.plan, site)
+  order = addresses.map(id => orders[id]).min() else panic("each site has a name")
+  prove every cutoff: Time {
+    every ordered: Time {
+      if ahead.are_latest_orders(cutoff, orders) {
+        (ordered <= order)
+          == every address in addresses { ahead.is_in_time(address, ordered, cutoff) }
+      }
+    }
+  }
+
+  prove every cutoff: Time {
+    every ordered: Time {
+      if ahead.are_latest_orders(cutoff, orders) {
+        (ordered <= order) == all_in_time(ahead, site, ordered, cutoff)
+      }
+    }
+  }
+
+  Time.of((order - time_to_order(ahead.plan, site)).floor_div(minute) * minute)
+}
+
+fn last_name(ahead: Forecast, site: Site, last_names: [Ending]) -> Ending {
+  proved require ahead.are_last_names(time_to_order(ahead.plan, site), last_names)
+  claim is_last(ahead, site, result)
+
+  addresses = addresses_of(ahead.plan, site)
+  last = addresses.map(id => last_names[id]).max_by(ending => (ending.at, -ending.record))
+    else panic("each site has a name")
+  prove every address in addresses {
+    last.outlasts(last_names[address].record, last_names[address].at)
+  }
+
+  last
+}
+
+fn addresses_of(plan: Plan, site: Site) -> List<RecordId> {
+  claim every id in result {
+    plan.relies_on(site, id)
+      and id < plan.names.records.size
+      and plan.names.records[id].kind is :address
+  }
+
+  claim every name: RecordId {
+    if waits_for(plan, name, site) { result.has(plan.names.address_of(name)) }
+  }
+
+  plan.records_of(site).filter(id => plan.names.records[id].kind is :address)
+}
+
 // The earliest deadline with which each of these sites would have a latest move.
 pub fn earliest_end(plan: Plan, moves: [LatestMove]) -> Time {
+  claim every off_by: Time {
+    (off_by >= result)
+      == every move in moves { move.at_once.at <= off_by - minute - 3 * plan.network.delay }
+  }
+
   last = moves.map(move => move.at_once.at).max() else panic("a plan has a site")
   last + deadline.margin(plan)
 }
