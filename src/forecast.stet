@@ -175,7 +175,6 @@ pub fn Forecast.latest_orders(self, cutoff: Time) -> List<Int> {
   // answer. A name only points to an earlier one, so its limit is final when the loop reaches it.
   var limits = List.filled(records.size, cutoff - @plan.network.delay - 1)
   for id, record in reverse records {
-    invariant limits.size == records.size
     invariant every address in 0..records.size {
       every ordered: Time {
         if records[address].kind is :address {

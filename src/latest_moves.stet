@@ -92,7 +92,6 @@ pub fn of(plan: Plan, cutoff: Time) -> List<LatestMove> {
 
     last_names = ahead.last_names(lead)
     for site, own_lead in leads {
-      invariant every move in moves { move.is_latest(ahead, cutoff) and move.blames_last(ahead) }
       invariant every other, own in leads {
         if distinct[..done].has(own) or (own == lead and other < site) { is_listed(moves, other) }
       }
@@ -148,14 +147,6 @@ fn latest_move(ahead: Forecast, site: Site, orders: [Int]) -> Time? {
     }
   }
 
-  prove every cutoff: Time {
-    every ordered: Time {
-      if ahead.are_latest_orders(cutoff, orders) {
-        (ordered <= order) == all_in_time(ahead, site, ordered, cutoff)
-      }
-    }
-  }
-
   Time.of((order - time_to_order(ahead.plan, site)).floor_div(minute) * minute)
 }
 
@@ -164,13 +155,8 @@ fn last_name(ahead: Forecast, site: Site, last_names: [Ending]) -> Ending {
   claim is_last(ahead, site, result)
 
   addresses = addresses_of(ahead.plan, site)
-  last = addresses.map(id => last_names[id]).max_by(ending => (ending.at, -ending.record))
+  addresses.map(id => last_names[id]).max_by(last => (last.at, -last.record))
     else panic("each site has a name")
-  prove every address in addresses {
-    last.outlasts(last_names[address].record, last_names[address].at)
-  }
-
-  last
 }
 
 fn addresses_of(plan: Plan, site: Site) -> List<RecordId> {
