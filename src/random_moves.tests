@@ -53,6 +53,7 @@ pub fn faultless_plan(edit rng: random.Rng) -> Plan {
   var plan = plan_file.parse(random_plan(edit rng))
   plan.network.delay =
     Seconds(if rng.chance(0.3) { 20 * rng.below(7) } else { short_wait(edit rng) })
+  if rng.chance(0.1) { plan.network.delay = Seconds(rng.below(2000)) }
   if rng.chance(0.3) { return plan }
 
   for edit server in plan.servers {

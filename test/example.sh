@@ -13,3 +13,10 @@ code=0
 "$PROGRAM" "$plan" --until 2d4h > out || code=$?
 [ $code = 1 ]
 grep -q "isn't confirmed by ns2.reseller.example" out
+
+code=0
+"$PROGRAM" "$plan" --by 3d > out || code=$?
+[ $code = 4 ]
+grep -qx '  mail.dingle-ferries.example: until day 3 07:11:08' out
+grep -qx '  kilbrack-gaa: move=2d22h20m' out
+grep -qx 'The earliest end to plan for is day 3 04:02:26.' out

@@ -17,6 +17,17 @@ awk 'BEGIN {
 "$PROGRAM" full.plan > out
 [ "$(grep -c '^  Forwarding can safely stop' out)" = 1000 ]
 
+# Each site has its own copy time, which is the most work for the latest moves. The shared address
+# lasts into day 1, whenever its sites move.
+awk '/^site/ { $0 = $0 " copy=" n++ "m" } { print }' full.plan > varied.plan
+"$PROGRAM" varied.plan --by 5d > out
+[ "$(grep -c '^  s[0-9]*: move=' out)" = 1000 ]
+code=0
+"$PROGRAM" varied.plan --by 1d > out || code=$?
+[ $code = 4 ]
+[ "$(grep -c 'too late even if moved at once, because of s0$' out)" = 1000 ]
+[ "$(grep -c ': until day' out)" = 2001 ]
+
 awk 'BEGIN {
   print "name-server ns\naddress n0 lifetime=1s on=ns"
   for (n = 1; n <= 20000; n++) print "flat-alias n" n " to=n" n - 1 " lifetime=1s on=ns"
@@ -24,6 +35,8 @@ awk 'BEGIN {
 }' > chain.plan
 "$PROGRAM" chain.plan > out
 grep -qx 'Record delaying shutdown: n20000' out
+"$PROGRAM" chain.plan --by 1d > out
+grep -qx '  deep: move=18h12m' out
 
 # Without its last link, the chain's site leaves one name unused.
 sed 's/web=n20000/web=n19999/' chain.plan > short.plan
