@@ -22,10 +22,57 @@ hold it up, the report gives the end of arrivals on a line of its own.
 `--until` stops the run at that time, to show what it's waiting for. By default that's 30 days after
 the last planned move. `--seed` chooses the traffic and the network's faults. The exit code is 0 if
 the old machine shut down, 1 if it hadn't yet, 2 for a bad plan or option, and 3 if the run did harm,
-which would be a bug.
+which would be a bug. With `--by`, it's 4 in place of 0 if the shutdown came too late.
 
 If the old machine hasn't shut down, the last lines say which of the old machine, the new machine and
 the coordinator are down or cut off when the run stops, in that order.
+
+## Planning back from the end of the contract
+
+`--by TIME` says when the old machine has to be off. The run is the same, except that by default it
+isn't stopped before TIME. Forwarding never stops early to meet it, and off at TIME exactly is in time.
+
+    tmp/main examples/reseller.plan --by 3d
+
+This takes the place of the timelines:
+
+    To be off by day 3 00:00:00, late arrivals have to end by day 2 23:58:45.
+
+    Records that run past that:
+      mail.dingle-ferries.example: until day 3 07:11:08
+
+    Latest moves, with nothing lost and no outage:
+      dingle-ferries: 4h2m26s too late even if moved at once, because of mail.dingle-ferries.example
+      obriens-bakery: move=2d23h10m
+      kilbrack-gaa: move=2d22h20m
+    The earliest end to plan for is day 3 04:02:26.
+
+- **The cutoff** is TIME, less a minute and three times the network's `delay`, to pass on the last mail
+  and order the shutdown. A TIME that would put it before the start is refused.
+- **The records** come from this run, by what's confirmed when it stops. They're the addresses and flat
+  aliases whose late arrivals have no end yet, and then those that end after the cutoff, latest first.
+- **The latest moves** come from the plan alone. They suppose that every message takes the full `delay`,
+  that none is lost or repeated, and that no node is out. Each is the last whole-minute `move=` with
+  which late arrivals end by the cutoff for every name that leads to one of the site's addresses, even
+  another site's name, once the other sites have moved. Sites that can't make it come first, largest
+  miss first, and then those with the least time to spare.
+- **The earliest end** is the first TIME with which every site has a latest move.
+
+To plan a move:
+
+1. Run it with `--by` and the end of your contract.
+2. If a site is too late even if moved at once, no `move=` will help. Give yourself until the earliest
+   end, or cut what the blamed name waits for: its `lifetime` and `short`, those of the names that it
+   points to, their servers' `lag`, or the site's `copy`. Only lower `lifetime=` once nobody can still
+   remember the longer one.
+3. Where a line says "but it's planned for", set the site's `move=` to the time that's shown, or earlier.
+4. Run it again. If neither kind of line is left, then with no loss or outage the old machine is off by
+   TIME, whatever the seed.
+
+**Lost messages and outages need an earlier TIME,** since the latest moves leave no room for them. In
+the example, the registrar's crash holds the shutdown until day 3 07:12:05, three hours past the
+earliest end. So take your moves from a TIME that's earlier than the real one. Then put the faults that
+you fear in the plan, and check for exit code 0 with the real TIME and a few seeds.
 
 ## A plan
 
@@ -90,8 +137,19 @@ time, and the first four points hold for every plan and every such run.
 - **The nodes that are called down or cut off are just those that are** (src/report.stet,
   src/outages.stet). The list of reasons for an unfinished run has the line for the old machine, the
   new machine or the coordinator exactly if one of the plan's outages of it covers the time it's given.
-- **A run in which the audit finds harm exits with 3,** and a run only exits with 0 if the audit
-  finds none and the old machine has shut down (src/main.stet).
+- **The records that run past the cutoff are all found** (src/deadline.stet). The list has each address
+  and flat alias by which someone could still arrive at the cutoff, for all that's been confirmed, and
+  no other name. The cutoff is the deadline less a minute and three delays.
+- **Each latest move is exact for the forecast** (src/latest_moves.stet). Every site gets an answer. A
+  `move=` makes the cutoff, for every name that leads to the site's addresses, just if it's no later
+  than that whole minute. The name to blame is the first declared of those that end last, and the
+  earliest end is the first deadline that none of those misses.
+- **The forecast follows the ledger's rules** (src/forecast.stet). If confirmations come no later than
+  it supposes, no old answer outlives it. If they come no sooner, one could last just that long. When
+  the nodes order a switch and confirm it is only tested.
+- **A run in which the audit finds harm exits with 3,** and a run only exits with 0 or 4 if the audit
+  finds none and the old machine has shut down. It's 4 just if that was after the deadline that was
+  read (src/main.stet).
 
 These assume that nodes save before they reply and keep what they saved, that nobody forges a message
 from a node, that caches obey lifetimes from the moment of issue, that the coordinator's clock keeps
@@ -114,6 +172,12 @@ declares it and no other site uses it.
   nodes.
 - That the lines about outages are printed last, in order, and for the time that the run stopped.
   They're read back from runs with random outages.
+- That the forecast keeps the nodes' pace. On random plans, the real nodes at full delay end each name
+  just when it says, make the cutoff with each latest move, and miss it with a minute more.
+- That the old machine is off by TIME if no site is planned later than its latest move. That's run on
+  random plans and seeds, with repeats and frequent mail, at random delays and at full delay.
+- Reading `--by`, and the order and the wording of its lists. The records are read back from runs with
+  random faults, and compared with the model.
 - Reading plans, the line that a mistake is put on, the timelines, the totals, and the report's wording.
 - The audit, which is shown each kind of harm.
 
@@ -127,3 +191,6 @@ had moved, and old answers that outlive the machine.
 With the default traffic, a thousand sites take about a second, or about a minute if the move is
 stuck and runs its full 30 days. Heavy mail that can't be passed on takes longer, since all of it is
 sent again each minute. `--until` cuts such a run short.
+
+`--by` adds a few milliseconds for a thousand sites. The latest moves take one pass over the names for
+each different copy time. A stuck move runs until TIME, if that's later than its usual limit.
