@@ -74,7 +74,7 @@ fn refuse(file: cli.File, bad: BadPlan) -> u8 {
 }
 
 // Returns none if the option wasn't given.
-fn read_time(option: Str, text: Text?) -> Time? {
+fn read_time(option: LogLine, text: Text?) -> Time? {
   times.parse(try text)
     else fail cli.invalid("move-sites", "{option} takes whole seconds, as in 90s or 2d6h")
 }

@@ -388,6 +388,16 @@ test "--by doesn't change the run, even if it's missed" with scenarios {
   })
 }
 
+test "an unreadable time is put down to its own option" with scenarios {
+  scenarios.run(main, autostart: false, () => {
+    option = each("--until", "--by")
+    expect run_plan(shop, "{option} soon") == CommandResult {
+      exit_code: 2,
+      stderr: "move-sites: {option} takes whole seconds, as in 90s or 2d6h (see --help)\n",
+    }
+  })
+}
+
 test "a --by that's unreadable, or puts the cutoff before the start, is refused" with scenarios {
   scenarios.run(main, autostart: false, () => {
     // The delay is 5s. The unused name is only reported once the options are right.
