@@ -1,7 +1,13 @@
 # Notes
 
 ## Open questions
-None.
+- **What should happen if a `switch=` comes before one of the address's sites has moved?** The ticket
+  has the switch ordered at TIME, but that would send visitors and mail to a machine that doesn't have
+  the site, against rule 5. So the switch waits for the site, and the agreed time is missed. The plan
+  isn't refused, and there's no warning. Do you want one?
+- **Should such an address be blamed for its site's move even before TIME?** As the ticket says, a run
+  that stops before TIME ranks it by TIME and says that its switch is planned for then, even if its
+  site's `move=` is later. Only from TIME on does it rank by that move, and name the site.
 
 ## Rules that must always hold
 1. No visitor finds the old machine gone. It forwards until every old answer that could have been
@@ -18,6 +24,7 @@ None.
    outage the old machine is off by TIME, whatever the seed.
 10. No latest move is earlier than it need be: at full delay, a minute more would miss the cutoff.
 11. I'm shown every address and flat alias that runs past the cutoff, and no other.
+12. An address with `switch=` is never switched before that time, whatever is lost, repeated or down.
 
 ## Other rules
 - There are two kinds of alias, and only a flat alias's lifetimes add up. Visitors follow an `alias`
@@ -29,7 +36,8 @@ None.
   time, and the run exits with 1.
 - Lifetimes are shortened at the start of the run, and aren't restored. A site moves at its planned
   time even if the shortening isn't confirmed.
-- An address that several sites share is switched once the last of them has moved.
+- An address's switch is ordered at the first turn at which the coordinator has heard that all of its
+  sites have moved, and its `switch=` has come. So `switch=0s` is the same as none.
 - Every other mistake, in the plan or in an option, is reported before an unused name. Of several
   unused names, the first declared is given. A name server may publish nothing.
 - A bad `--until` is reported before a bad `--by`. A cutoff at the very start is allowed.
@@ -44,7 +52,10 @@ None.
   mail. So while mail is held or could still arrive, the report gives only the end of arrivals.
 - The old machine forwards every moved site until it shuts down, even past that site's safe time.
 - If several records delay the shutdown, the report names an overdue switch first, then the address
-  whose site moves last, and then the last answer to expire. Of equals, it names the first declared.
+  that waits for the latest `move=` or `switch=`, and then the last answer to expire. Of equals, it
+  names the first declared.
+- The report goes by `switch=` as it's written, and not rounded up. From that second on, the address
+  is ranked and explained like one with no `switch=`, even before the coordinator's next turn.
 - Of sites that are yet to move, the one with the latest `move=` is blamed, even if another would
   finish later.
 - A `lifetime` under five minutes is its own default for `short`. No time may exceed 2^31 - 1
