@@ -126,9 +126,9 @@ pub fn Coordinator.tick(self, now: Time) -> List<Envelope> {
     if envelope.message is :shut_down { envelope.to is :old_machine }
   }
 
-  // It doesn't switch an address until each site that relies on it has moved.
+  // It doesn't switch an address before its time, or until each site that relies on it has moved.
   claim every envelope in result {
-    if envelope.message is :update(versions) { @are_ready(versions) }
+    if envelope.message is :update(versions) { @are_ready(versions, now) }
   }
 
   // It keeps asking for each move that's due and each update that's unconfirmed, so the old machine
@@ -138,9 +138,9 @@ pub fn Coordinator.tick(self, now: Time) -> List<Envelope> {
       == (site.move_at <= now and not @moved.has(id))
   }
 
-  claim @asks_all_that_are_behind(result)
+  claim @asks_all_that_are_behind(result, now)
 
-  var sent = @updates()
+  var sent = @updates(now)
   for id, site in @plan.sites {
     if site.move_at <= now and not @moved.has(id) {
       sent.push(Envelope { to: :old_machine, message: :move(id) })
@@ -155,43 +155,45 @@ pub fn Coordinator.tick(self, now: Time) -> List<Envelope> {
 }
 
 // The stage that the record's servers should be publishing by now.
-pub fn Coordinator.wanted(self, record: RecordId) -> Stage {
+pub fn Coordinator.wanted(self, record: RecordId, now: Time) -> Stage {
   // An address is switched as soon as it may be, and no sooner.
-  claim (result is :switched) == @may_switch(record)
+  claim (result is :switched) == @may_switch(record, now)
 
   // Each record that gives out an address has its lifetime shortened.
   claim (result is :original) == (@plan.names.records[record].kind is :alias(_))
 
   match @plan.names.records[record].kind {
     :alias(_) => :original  // Its answer is never out of date, however long it's remembered.
+    :address if now < @plan.names.records[record].switch_at => :shortened
+    // Even an agreed time waits for the sites, or people would be sent where there's nothing yet.
     :address if @sites_behind[record].all(site => @moved.has(site)) => :switched
     :address | :flat_alias(_) => :shortened
   }
 }
 
 // One update for each name server that's behind, as far as we know.
-fn Coordinator.updates(self) -> List<Envelope> {
+fn Coordinator.updates(self, now: Time) -> List<Envelope> {
   claim every envelope in result {
-    envelope.message is :update(versions) and @are_ready(versions)
+    envelope.message is :update(versions) and @are_ready(versions, now)
   }
 
-  claim @asks_all_that_are_behind(result)
+  claim @asks_all_that_are_behind(result, now)
 
   var behind = Map<ServerId, List<Version>>()
   for id, record in @plan.names.records {
-    invariant every _, versions in behind { @are_ready(versions) }
+    invariant every _, versions in behind { @are_ready(versions, now) }
     invariant every done in 0..id {
-      every server in @plan.names.records[done].servers { @lists(behind, done, server) }
+      every server in @plan.names.records[done].servers { @lists(behind, done, server, now) }
     }
 
-    wanted = @wanted(id)
+    wanted = @wanted(id, now)
     for at, server in record.servers {
-      invariant every _, versions in behind { @are_ready(versions) }
+      invariant every _, versions in behind { @are_ready(versions, now) }
       invariant every done in 0..id {
-        every other in @plan.names.records[done].servers { @lists(behind, done, other) }
+        every other in @plan.names.records[done].servers { @lists(behind, done, other, now) }
       }
 
-      invariant every other in record.servers[..at] { @lists(behind, id, other) }
+      invariant every other in record.servers[..at] { @lists(behind, id, other, now) }
 
       confirmed = @ledger.confirmed(id, server).stage()
 
@@ -213,13 +215,19 @@ fn Coordinator.updates(self) -> List<Envelope> {
 }
 
 // The stage is allowed by now, and the server hasn't confirmed it.
-pub spec fn Coordinator.is_owed(self, id: RecordId, server: ServerId, stage: Stage) -> Bool {
+pub spec fn Coordinator.is_owed(
+  self,
+  id: RecordId,
+  server: ServerId,
+  stage: Stage,
+  now: Time,
+) -> Bool {
   record = @plan.names.records.get(id) else return false
   confirmed = @ledger.confirmed(id, server).stage()
   match stage {
     :original => false
     :shortened => record.kind is not :alias(_) and confirmed is :original
-    :switched => @may_switch(id) and confirmed is not :switched
+    :switched => @may_switch(id, now) and confirmed is not :switched
   }
 }
 
@@ -229,19 +237,20 @@ spec fn Coordinator.lists(
   behind: Map<ServerId, List<Version>>,
   id: RecordId,
   server: ServerId,
+  now: Time,
 ) -> Bool {
   every stage: Stage {
-    if @is_owed(id, server, stage) {
+    if @is_owed(id, server, stage, now) {
       behind.get(server) is some(versions) and versions.has(Version { record: id, stage })
     }
   }
 }
 
-pub spec fn Coordinator.asks_all_that_are_behind(self, sent: [Envelope]) -> Bool {
+pub spec fn Coordinator.asks_all_that_are_behind(self, sent: [Envelope], now: Time) -> Bool {
   every id, record in @plan.names.records {
     every server in record.servers {
       every stage: Stage {
-        if @is_owed(id, server, stage) {
+        if @is_owed(id, server, stage, now) {
           any envelope in sent {
             envelope.to == :name_server(server)
               and envelope.message is :update(versions)
@@ -253,16 +262,18 @@ pub spec fn Coordinator.asks_all_that_are_behind(self, sent: [Envelope]) -> Bool
   }
 }
 
-pub spec fn Coordinator.are_ready(self, versions: [Version]) -> Bool {
+pub spec fn Coordinator.are_ready(self, versions: [Version], now: Time) -> Bool {
   every version in versions {
-    if version.stage is :switched { @may_switch(version.record) }
+    if version.stage is :switched { @may_switch(version.record, now) }
   }
 }
 
-// The record is an address, and each site whose names lead to it has been reported as moved.
-pub spec fn Coordinator.may_switch(self, record: RecordId) -> Bool {
+// The record is an address whose time has come, and each site whose names lead to it has been
+// reported as moved.
+pub spec fn Coordinator.may_switch(self, record: RecordId, now: Time) -> Bool {
   record < @plan.names.records.size
     and @plan.names.records[record].kind is :address
+    and @plan.names.records[record].switch_at <= now
     and every id, site in @plan.sites {
       if @plan.relies_on(site, record) { @moved.has(id) }
     }

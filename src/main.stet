@@ -17,7 +17,7 @@ import ./times { Time }
 data Options {
   plan: cli.File,
   seed: u64 = 1,  // chooses the traffic and the network's faults
-  until: Text?,   // stop at this time, such as 2d6h (default: 30d after the last planned move)
+  until: Text?,   // stop at this time, such as 2d6h (default: 30d after the last move= or switch=)
   // plan for the old machine to be off by this time, and run at least that long by default
   by: Text?,
 }
@@ -90,5 +90,7 @@ fn read_deadline(plan: Plan, by: Text?) -> Deadline? {
 
 fn default_limit(plan: Plan, due: Deadline?) -> Time {
   last_move = plan.sites.map(site => site.move_at).max() else panic("a plan has a site")
-  max(last_move + 30 * times.day, due?.off_by else 0)
+  last_switch =
+    plan.names.records.map(record => record.switch_at).max() else panic("a site has a name")
+  max(max(last_move, last_switch) + 30 * times.day, due?.off_by else 0)
 }

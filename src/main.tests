@@ -95,6 +95,15 @@ test "by default, a run may last until 30 days after the last planned move" {
   expect default_limit(plan, Deadline.of(plan, 45 * times.day)) == 45 * times.day
 }
 
+test "a later switch= puts the default limit back, and an earlier one doesn't" {
+  late = plan_file.parse(shop.replace("on=ns", "on=ns switch=5d1s"))
+  expect default_limit(late, none) == 35 * times.day + 1
+  expect default_limit(late, Deadline.of(late, 45 * times.day)) == 45 * times.day
+
+  early = plan_file.parse(shop.replace("on=ns", "on=ns switch=1s"))
+  expect default_limit(early, none) == 30 * times.day + times.minute
+}
+
 test "a seed repeats its run, and another gives a different one" with scenarios {
   scenarios.run(main, autostart: false, () => {
     lossy = shop.replace("delay=0s", "lose=30%")
@@ -686,5 +695,139 @@ test "by default, a run lasts until the deadline" with scenarios {
 
         """,
     }
+  })
+}
+
+test "an address is switched at the time that was agreed" with scenarios {
+  scenarios.run(main, autostart: false, () => {
+    plan_text = """
+      name-server ns
+      address shop.ie lifetime=1d on=ns switch=2d3h
+      site shop web=shop.ie mail=shop.ie move=1d
+      """
+
+    expect run_plan(quiet + plan_text) == CommandResult {
+      stdout: """
+        shop
+          day 0 00:01:00  ns confirms that shop.ie is shortened from 1d to 5m
+          day 1 00:00:00  copying begins
+          day 1 00:10:00  the site is on the new machine, and forwarding begins
+          day 2 03:01:00  ns confirms that shop.ie is switched
+          day 2 03:06:00  the last old answer for shop.ie expires
+          Forwarding can safely stop at day 2 03:06:01, because of shop.ie.
+
+        Network: 23 sent, 0 lost, 0 repeated.
+        Visits: 0 made, 0 pages received.
+        Mail: 0 written, 0 accepted, 0 delivered once on the new machine, 0 still on the old one.
+
+        Record delaying shutdown: shop.ie
+          At day 2 03:01:00, ns could give the old address for shop.ie, to keep for 5m.
+        Forwarding can safely stop at day 2 03:06:01.
+        The old machine shut down at day 2 03:07:00.
+
+        """,
+    }
+  })
+}
+
+test "a shared address is switched at the next turn, and its servers still lag" with scenarios {
+  scenarios.run(main, autostart: false, () => {
+    plan_text = """
+      name-server ns
+      name-server registrar lag=4h
+      address host.ie lifetime=6h on=ns,registrar switch=3d30s
+      alias www.club.ie to=host.ie lifetime=1w on=ns
+      flat-alias ferries.ie to=host.ie lifetime=12h short=1h on=ns
+      address mail.ferries.ie lifetime=1h on=ns
+      site club web=www.club.ie move=2d
+      site ferries web=ferries.ie mail=mail.ferries.ie move=1d copy=1h
+      """
+
+    expect run_plan(quiet + plan_text) == CommandResult {
+      stdout: """
+        club
+          day 0 00:01:00  ns confirms that host.ie is shortened from 6h to 5m
+          day 0 04:00:00  registrar confirms that host.ie is shortened from 6h to 5m
+          day 2 00:00:00  copying begins
+          day 2 00:10:00  the site is on the new machine, and forwarding begins
+          day 3 00:02:00  ns confirms that host.ie is switched
+          day 3 04:01:00  registrar confirms that host.ie is switched
+          day 3 04:06:00  the last old answer for host.ie expires
+          Forwarding can safely stop at day 3 04:06:01, because of host.ie.
+
+        ferries
+          day 0 00:01:00  ns confirms that host.ie is shortened from 6h to 5m
+          day 0 00:01:00  ns confirms that ferries.ie is shortened from 12h to 1h
+          day 0 00:01:00  ns confirms that mail.ferries.ie is shortened from 1h to 5m
+          day 0 04:00:00  registrar confirms that host.ie is shortened from 6h to 5m
+          day 1 00:00:00  copying begins
+          day 1 01:00:00  the site is on the new machine, and forwarding begins
+          day 1 01:02:00  ns confirms that mail.ferries.ie is switched
+          day 1 01:07:00  the last old answer for mail.ferries.ie expires
+          day 3 00:02:00  ns confirms that host.ie is switched
+          day 3 04:01:00  registrar confirms that host.ie is switched
+          day 3 04:06:00  the last old answer for host.ie expires
+          day 3 05:06:00  the last old answer for ferries.ie expires
+          Forwarding can safely stop at day 3 05:06:01, because of ferries.ie.
+
+        Network: 577 sent, 0 lost, 0 repeated.
+        Visits: 0 made, 0 pages received.
+        Mail: 0 written, 0 accepted, 0 delivered once on the new machine, 0 still on the old one.
+
+        Record delaying shutdown: ferries.ie
+          At day 3 04:01:00, registrar could give the old address for host.ie, to keep for 5m.
+          At day 3 04:06:00, ns could give the old address for ferries.ie, to keep for 1h.
+        Forwarding can safely stop at day 3 05:06:01.
+        The old machine shut down at day 3 05:07:00.
+
+        """,
+    }
+  })
+}
+
+test "a run lasts until a distant switch, which waits for the coordinator" with scenarios {
+  scenarios.run(main, autostart: false, () => {
+    plan_text = """
+      name-server ns
+      address shop.ie lifetime=1d on=ns switch=45d
+      site shop web=shop.ie move=1h
+      crash coordinator at=44d23h for=1h30m
+      """
+
+    expect run_plan(quiet + plan_text) == CommandResult {
+      stdout: """
+        shop
+          day 0 00:01:00  ns confirms that shop.ie is shortened from 1d to 5m
+          day 0 01:00:00  copying begins
+          day 0 01:10:00  the site is on the new machine, and forwarding begins
+          day 44 23:00:00  the coordinator crashes, for 1h30m
+          day 45 00:31:00  ns confirms that shop.ie is switched
+          day 45 00:36:00  the last old answer for shop.ie expires
+          Forwarding can safely stop at day 45 00:36:01, because of shop.ie.
+
+        Network: 23 sent, 0 lost, 0 repeated.
+        Visits: 0 made, 0 pages received.
+        Mail: 0 written, 0 accepted, 0 delivered once on the new machine, 0 still on the old one.
+
+        Record delaying shutdown: shop.ie
+          At day 45 00:31:00, ns could give the old address for shop.ie, to keep for 5m.
+        Forwarding can safely stop at day 45 00:36:01.
+        The old machine shut down at day 45 00:37:00.
+
+        """,
+    }
+  })
+}
+
+test "a flat alias with switch= is a bad plan" with scenarios {
+  scenarios.run(main, autostart: false, () => {
+    plan_text = """
+      name-server ns
+      address host.ie lifetime=1d on=ns switch=2d
+      flat-alias pub.ie to=host.ie lifetime=1d on=ns switch=2d
+      site pub web=pub.ie move=1h
+      """
+
+    expect run_plan(plan_text) == refusal("line 3: flat-alias has no setting switch=")
   })
 }

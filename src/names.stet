@@ -18,7 +18,8 @@ pub data Record {
   lifetime: Seconds,
   short_lifetime: Seconds,
   servers: Publishers,
-  line_number: Size,  // Where the plan declares it.
+  line_number: Size,       // Where the plan declares it.
+  switch_at: Seconds = 0,  // An address isn't switched before this time.
 } where short_lifetime <= lifetime
 
 // The versions that a record goes through on each of its servers, in order.

@@ -117,7 +117,18 @@ fn Reader.add_record(edit self, edit line: Line, kind: Kind) {
   if short_lifetime > lifetime { fail Mistake { message: "short= is longer than lifetime=" } }
 
   servers = Publishers.of(@server_ids.find_all(line.names("on"))) else panic("a list has a name")
-  @records.push(Record { name, kind, lifetime, short_lifetime, servers, line_number: @line_number })
+
+  // Only an address is switched, so no other kind has this setting.
+  switch_at = if kind is :address { line.length("switch", 0) } else { 0 }
+  @records.push(Record {
+    name,
+    kind,
+    lifetime,
+    short_lifetime,
+    servers,
+    line_number: @line_number,
+    switch_at,
+  })
 }
 
 fn Reader.add_site(edit self, edit line: Line) {

@@ -100,3 +100,14 @@ test "a long lag and a share of repeats are read as they're given" {
   parsed = parse("{start}name-server slow lag=3d\nsite s web=a move=0s\nnetwork repeat=7%")
   expect parsed.servers[1].lag == 3 * day and parsed.network == plan.Conditions { repeat: 7 }
 }
+
+test "only an address takes switch=, which is written as move= is" {
+  parsed = parse("{start}address b lifetime=1h on=ns switch=2d3h1s\nsite s web=a,b move=0s")
+  expect parsed.names.records.map(record => record.switch_at) == [0, 2 * day + 3 * hour + 1]
+
+  kind = each("alias", "flat-alias")
+  expect mistake("{kind} b to=a lifetime=1h on=ns switch={each("2d", "0s")}")
+    == "line 3: {kind} has no setting switch="
+  expect mistake("address b lifetime=1h on=ns switch={each("", "noon", "-1h", "1500ms", "25000d")}")
+    .starts_with("line 3: switch= takes whole seconds")
+}

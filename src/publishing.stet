@@ -44,17 +44,18 @@ pub type Publishing {
         and is_confirmed_before(confirmed.shortened, answer.issued))
       and (answer.stage is :switched or not is_confirmed_before(confirmed.switched, answer.issued))
   }
-  // No server gives the new address before each site that relies on it is reported as moved.
+  // No server gives the new address before its time, or before each site that relies on it is
+  // reported as moved.
   claim every envelope in @sent {
-    if envelope.message is :update(versions) { @coordinator.are_ready(versions) }
+    if envelope.message is :update(versions) { @coordinator.are_ready(versions, @now) }
   }
   claim every server in @servers {
     every record: RecordId {
-      if server.is_switching(record) { @coordinator.may_switch(record) }
+      if server.is_switching(record) { @coordinator.may_switch(record, @now) }
     }
   }
   claim every answer in @answers {
-    if answer.stage is :switched { @coordinator.may_switch(answer.record) }
+    if answer.stage is :switched { @coordinator.may_switch(answer.record, answer.issued) }
   }
   // An order to shut down stays safe, however late it arrives.
   claim every envelope in @sent {

@@ -118,3 +118,30 @@ test "the audit notices a lost message, and a visitor who came too early" {
   simulation.deliver(Envelope { to: :new_machine, message: :visit(0, 0) })
   expect Audit.of(simulation) == Audit { accepted: 1, lost: 1, too_early: 1 }
 }
+
+fn switched_at(time: Str, lines: Str = "") -> Simulation {
+  run_plan(bakery.replace("on=quick,slow", "on=quick,slow switch={time}") + "\n{lines}")
+}
+
+// The slow server, the short lifetime, and one more tick.
+const after_order = 2 * hour + 5 * minute + minute
+
+test "a switch is ordered at the first tick from its time on" {
+  expect switched_at(each("3d23h59m1s", "4d")).shut_down_at == 4 * day + after_order
+  expect switched_at("4d1s").shut_down_at == 4 * day + minute + after_order
+}
+
+test "a coordinator that's out at the agreed time orders the switch once it's back" {
+  outage = "{each("crash", "cut")} coordinator at=3d23h for=2h30s"
+  expect switched_at("4d", outage).shut_down_at == 4 * day + hour + minute + after_order
+}
+
+test "a switch whose time comes first still waits for the site, so nobody arrives too early" {
+  // These are before the move, during the copy, and at the tick that hands the site over.
+  early = switched_at(each("0s", "1d", "3d10m", "3d30m"))
+  expect early.shut_down_at == 3 * day + after_move and not Audit.of(early).found_harm()
+
+  // This one leaves time for the copy, but an outage holds that up.
+  held_up = switched_at("3d1h", "crash old-machine at=2d for=2d")
+  expect held_up.shut_down_at == 4 * day + after_move and not Audit.of(held_up).found_harm()
+}
