@@ -164,7 +164,7 @@ pub fn Coordinator.wanted(self, record: RecordId, now: Time) -> Stage {
 
   match @plan.names.records[record].kind {
     :alias(_) => :original  // Its answer is never out of date, however long it's remembered.
-    :address if now < @plan.names.records[record].switch_at => :shortened
+    :address if @plan.names.records[record].awaits_switch_time(now) => :shortened
     // Even an agreed time waits for the sites, or people would be sent where there's nothing yet.
     :address if @sites_behind[record].all(site => @moved.has(site)) => :switched
     :address | :flat_alias(_) => :shortened
@@ -318,9 +318,9 @@ pub fn Coordinator.safe_from(self, outlook: Outlook) -> Time? {
 }
 
 // Returns the outlook that holds up the shutdown longest, or none if there are none. An unconfirmed
-// switch outlasts any expiry, and one that's overdue comes before one that waits for a site to
-// move.
-pub fn Coordinator.delaying(self, outlooks: [Outlook]) -> Outlook? {
+// switch outlasts any expiry, and one that's overdue comes before one that waits for its time,
+// or for a site to move.
+pub fn Coordinator.delaying(self, outlooks: [Outlook], now: Time) -> Outlook? {
   claim (result is none) == outlooks.is_empty()
   claim if result is some(last) {
     outlooks.has(last) and every other in outlooks {
@@ -332,6 +332,8 @@ pub fn Coordinator.delaying(self, outlooks: [Outlook]) -> Outlook? {
 
   outlooks.max_by(outlook => match outlook {
     :ends_with(answer) => (0, answer.expires())
+    :unconfirmed(record) if @plan.names.records[record].awaits_switch_time(now) =>
+      (1, @plan.names.records[record].switch_at)
     :unconfirmed(record) => if @last_to_move(record) is some(site) {
       (1, @plan.sites[site].move_at)
     } else {

@@ -65,10 +65,10 @@ test "the shutdown waits for the last old answer, and for whoever set out with i
 test "the blame goes to an overdue switch, or else to the last site to move" {
   var coordinator = prepared()
   outlooks = coordinator.ledger.outlooks(shared_hosting.names)
-  expect coordinator.delaying(outlooks) == :unconfirmed(0)
+  expect coordinator.delaying(outlooks, 210) == :unconfirmed(0)
   expect coordinator.last_to_move(0) == 1
   coordinator.receive(:moved(2), 210)
-  expect coordinator.delaying(outlooks) == :unconfirmed(3)
+  expect coordinator.delaying(outlooks, 210) == :unconfirmed(3)
 }
 
 test "an address waits for a site that only reaches it by mail, at the end of a chain" {
@@ -92,5 +92,6 @@ test "the last site to move is found by its time, wherever it's declared" {
   coordinator =
     Coordinator(Plan { ..shared_hosting, sites: [site(1, 300), site(2, 100), site(3, 400)] })
   expect coordinator.last_to_move(0) == 0
-  expect coordinator.delaying(coordinator.ledger.outlooks(shared_hosting.names)) == :unconfirmed(3)
+  expect coordinator.delaying(coordinator.ledger.outlooks(shared_hosting.names), 0)
+    == :unconfirmed(3)
 }

@@ -4,16 +4,17 @@ import ./coordinator { Coordinator }
 import ./ledger { OldAnswer, Outlook }
 import ./names { RecordId }
 import ./simulation { Simulation }
-import ./times { length_text, time_text }
+import ./times { Time, length_text, time_text }
 
 pub data Delay { record: Text, reasons: List<Text> }
 
-// `last` is the outlook to explain, and `outlooks` has those of all the records.
-pub fn explain(run: Simulation, last: Outlook, outlooks: [Outlook]) -> Delay {
+// `last` is the outlook to explain, and `outlooks` has those of all the records. The run stopped at
+// `end`, which may be after its last event.
+pub fn explain(run: Simulation, last: Outlook, outlooks: [Outlook], end: Time) -> Delay {
   coordinator = run.coordinator
   records = coordinator.plan.names.records
   match last {
-    :unconfirmed(id) => Delay { record: records[id].name, reasons: [why_unconfirmed(run, id)] }
+    :unconfirmed(id) => Delay { record: records[id].name, reasons: [why_unconfirmed(run, id, end)] }
     :ends_with(answer) => Delay {
       record: records[answer.record].name,
       reasons: relay(coordinator, answer, outlooks).map(link => describe(coordinator, link)),
@@ -21,9 +22,14 @@ pub fn explain(run: Simulation, last: Outlook, outlooks: [Outlook]) -> Delay {
   }
 }
 
-fn why_unconfirmed(run: Simulation, id: RecordId) -> Text {
+fn why_unconfirmed(run: Simulation, id: RecordId, end: Time) -> Text {
   coordinator = run.coordinator
   plan = coordinator.plan
+  record = plan.names.records[id]
+  if record.awaits_switch_time(end) {
+    return "Its switch is planned for {time_text(record.switch_at)}."
+  }
+
   if coordinator.last_to_move(id) is some(waited_for) {
     site = plan.sites[waited_for]
     if run.old_machine.is_forwarding(waited_for) {
@@ -33,7 +39,7 @@ fn why_unconfirmed(run: Simulation, id: RecordId) -> Text {
     return "It can't be switched until {site.name} has moved, which is planned for {time_text(site.move_at)}."
   }
 
-  silent = plan.names.records[id].servers
+  silent = record.servers
     .filter(server => coordinator.ledger.confirmed(id, server).switched is none)
     .map(server => plan.servers[server].name)
   "Its switch isn't confirmed by {silent.join(" or ")}, so it counts as still giving the old address."

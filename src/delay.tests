@@ -15,7 +15,8 @@ fn delay_at(limit: Time, plan_text: Str) -> Delay {
   var run = Simulation(plan_file.parse(plan_text), 1)
   run.run(limit)
   outlooks = run.coordinator.ledger.outlooks(run.coordinator.plan.names)
-  explain(run, run.coordinator.delaying(outlooks) else panic("there are names"), outlooks)
+  last = run.coordinator.delaying(outlooks, limit) else panic("there are names")
+  explain(run, last, outlooks, limit)
 }
 
 test "an address waits for its site, and then for its servers" {
@@ -46,4 +47,43 @@ test "a flat alias's target isn't blamed for the alias's own long lifetime" {
   expect delay_at(day, text.replace("lifetime=1h", "lifetime=3d")).reasons == [
     "At day 0 00:01:00, ours could give the old address for apex, to keep for its unshortened 3d.",
   ]
+}
+
+test "a switch is planned until its very second, whether or not its site has moved" {
+  agreed = text.replace("on=ours,theirs", "on=ours,theirs switch=3h30s")
+  expect delay_at(each(0, hour + 60, 3 * hour + 29), agreed)
+    == Delay { record: "host", reasons: ["Its switch is planned for day 0 03:00:30."] }
+  expect delay_at(3 * hour + 30, agreed).reasons == [
+    "Its switch isn't confirmed by ours or theirs, so it counts as still giving the old address.",
+  ]
+}
+
+test "a switch that's past its time is put down to the site that it waits for" {
+  agreed = text.replace("on=ours,theirs", "on=ours,theirs switch=30m")
+  expect delay_at(1799, agreed).reasons == ["Its switch is planned for day 0 00:30:00."]
+  expect delay_at(1800, agreed) == delay_at(1800, text)
+}
+
+fn blamed(limit: Time, first: Str, second: Str, move: Str) -> Text {
+  delay_at(limit, """
+    name-server ns
+    address first lifetime=1h on=ns {first}
+    address second lifetime=1h on=ns {second}
+    site one web=first move=0s
+    site two web=second move={move}
+    """).record
+}
+
+test "a planned switch ranks by its time among the moves, and the first declared wins a tie" {
+  expect blamed(hour, "switch=2d", "", "2d") == "first"
+  expect blamed(hour, "switch=1d23h59m59s", "", "2d") == "second"
+  expect blamed(hour, "switch=2d1s", "switch=2d1s", "0s") == "first"
+  expect blamed(hour, "switch=2d1s", "switch=2d2s", "0s") == "second"
+}
+
+test "from its time on, a switch is overdue, or else ranks by its site's move" {
+  expect blamed(day + 29, "switch=1d30s", "", "2d") == "second"
+  expect blamed(day + 30, "switch=1d30s", "", "2d") == "first"
+  expect blamed(day - 1, "switch=2d", "switch=1d", "3d") == "first"
+  expect blamed(day, "switch=2d", "switch=1d", "3d") == "second"
 }

@@ -1,6 +1,6 @@
 // The name records that lead visitors to a machine.
 
-import ./times { Seconds }
+import ./times { Seconds, Time }
 
 pub type RecordId = Size  // A position in Names.records.
 pub type ServerId = Size  // A position in the plan's list of name servers.
@@ -37,6 +37,9 @@ pub fn Record.target(self) -> RecordId? {
     :alias(target) | :flat_alias(target) => target
   }
 }
+
+// Whether the time that was agreed for its switch is still to come.
+pub fn Record.awaits_switch_time(self, now: Time) -> Bool { now < @switch_at }
 
 // A name only points to an earlier one, so every chain ends at an address.
 pub data Names { records: List<Record> = [] }

@@ -35,7 +35,7 @@ fn timelines(run: Simulation, outlooks: [Outlook], end: Time) -> Text {
     }
 
     safe = safe_time.of_site(run.coordinator, run.old_machine, id, outlooks, end)
-    blamed = delay.explain(run, safe.last, outlooks).record
+    blamed = delay.explain(run, safe.last, outlooks, end).record
     for line in forwarding(safe, ", because of {blamed}") { out.add("  {line}\n") }
     out.add("\n")
   }
@@ -75,7 +75,7 @@ fn verdict(run: Simulation, outlooks: [Outlook], end: Time) -> Text {
   proved require run.coordinator.ledger.has_outlooks(run.coordinator.plan.names, outlooks)
 
   safe = safe_time.of_machine(run.coordinator, run.old_machine, outlooks, end)
-  cause = delay.explain(run, safe.last, outlooks)
+  cause = delay.explain(run, safe.last, outlooks, end)
   var out = "Record delaying shutdown: {cause.record}\n"
   for reason in cause.reasons { out.add("  {reason}\n") }
   for line in forwarding(safe, "") { out.add("{line}\n") }

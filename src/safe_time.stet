@@ -48,7 +48,7 @@ pub fn of_site(
   }
 
   records = coordinator.plan.records_of(coordinator.plan.sites[site])
-  (arrivals_end, last) = end_of_arrivals(coordinator, records, outlooks)
+  (arrivals_end, last) = end_of_arrivals(coordinator, records, outlooks, now)
   from = after_mail(coordinator.plan, machine, [site], arrivals_end, now)
   SafeTime { arrivals_end, last, from }
 }
@@ -85,7 +85,7 @@ pub fn of_machine(
 
   records = List.filled_by(outlooks.size, id => RecordId(id))
   sites = List.filled_by(coordinator.plan.sites.size, id => SiteId(id))
-  (arrivals_end, last) = end_of_arrivals(coordinator, records, outlooks)
+  (arrivals_end, last) = end_of_arrivals(coordinator, records, outlooks, now)
   from = after_mail(coordinator.plan, machine, sites, arrivals_end, now)
   SafeTime { arrivals_end, last, from }
 }
@@ -135,6 +135,7 @@ fn end_of_arrivals(
   coordinator: Coordinator,
   records: [RecordId],
   outlooks: [Outlook],
+  now: Time,
 ) -> (Time?, Outlook) {
   proved require coordinator.ledger.has_outlooks(coordinator.plan.names, outlooks)
   claim every time: Time {
@@ -150,6 +151,7 @@ fn end_of_arrivals(
     }
   }
 
-  last = coordinator.delaying(records.map(id => outlooks[id])) else panic("each site has a name")
+  last =
+    coordinator.delaying(records.map(id => outlooks[id]), now) else panic("each site has a name")
   (coordinator.safe_from(last), last)
 }
