@@ -113,3 +113,24 @@ test "a miss may be longer than any time in a plan" {
     "The earliest end to plan for is day 40000 00:13:01.",
   ]
 }
+
+test "a switch= that's a second too late leaves no move, and one that's in time limits none" {
+  plan = plan_file.parse("""
+    network delay=0s
+    name-server ns
+    address a lifetime=1m on=ns switch=57m
+    address b lifetime=1m on=ns switch=57m1s
+    address c lifetime=1m on=ns switch=10m
+    alias www to=b lifetime=1d on=ns
+    site just web=a move=0s
+    site late web=a mail=www move=0s
+    site early web=c move=0s
+    """)
+
+  expect moves(plan, hour).lines()[1..] == [
+    "  late: 1s too late even if moved at once, because of b",
+    "  just: move=46m",
+    "  early: move=46m",
+    "The earliest end to plan for is day 0 01:01:01.",
+  ]
+}

@@ -2,7 +2,8 @@
 // takes the full delay, that none is lost, and that no node is out.
 //
 // All lifetimes are shortened at the start. So a name's end only depends on the tick at which the
-// coordinator orders the switch of the address that it leads to.
+// coordinator orders the switch of the address that it leads to. That's the tick at which the
+// address's sites are `ready` for it, unless its `switch=` is later.
 
 import ./ledger { Ledger, could_last, is_confirmed_before }
 import ./names { Record, RecordId }
@@ -51,6 +52,16 @@ pub spec fn Forecast.arrivals_end(self, id: RecordId, ordered: Int) -> Int {
   @last_use(id, ordered) + @plan.network.delay + 1
 }
 
+// When the switch of the name's address is ordered, if its sites are ready at `ready`.
+pub spec fn Forecast.order_time(self, id: RecordId, ready: Int) -> Int {
+  address = @plan.names.records.get(@plan.names.address_of(id)) else return ready
+  max(ready, address.switch_at.ceil_div(tick_length) * tick_length)
+}
+
+pub spec fn Forecast.end_if_ready(self, id: RecordId, ready: Int) -> Int {
+  @arrivals_end(id, @order_time(id, ready))
+}
+
 // When late arrivals end for one name.
 pub data Ending { record: RecordId, at: Time }
 
@@ -74,8 +85,12 @@ pub fn Forecast.new(take plan: Plan) -> Forecast {
 // takes no time arrives after the tick that sent it.
 fn next_tick(wait: Time) -> Time { max(wait, 1).round_up(tick_length) }
 
-// From the tick that asks for a move to the one that orders the switch. The request has one trip
-// before the copy. After it come the transfer, the new machine's receipt, and word of the move.
+// The first tick at which the address's `switch=` lets its switch be ordered.
+pub fn earliest_order(address: Record) -> Time { Time(address.switch_at).round_up(tick_length) }
+
+// From the tick that asks for a move to the first that could order the switch. The request has one
+// trip before the copy. After it come the transfer, the new machine's receipt, and word of the
+// move.
 pub fn time_to_order(plan: Plan, site: Site) -> Time {
   next_tick(plan.network.delay + site.copy_time) + next_tick(3 * plan.network.delay)
 }
@@ -85,16 +100,16 @@ fn time_to_confirm(plan: Plan, server: Server) -> Time {
   next_tick(plan.network.delay + server.lag) + plan.network.delay
 }
 
-// Returns when late arrivals end for each record, if its address's switch is ordered at `ordered`.
-fn Forecast.arrivals_ends(self, ordered: Time) -> List<Time> {
+// Returns when late arrivals end for each record, if its address's sites are ready at `ready`.
+fn Forecast.arrivals_ends(self, ready: Time) -> List<Time> {
   claim result.size == @plan.names.records.size
-  claim every id, end in result { end == @arrivals_end(id, ordered) }
+  claim every id, end in result { end == @end_if_ready(id, ready) }
 
   var last_uses = List<Time>()
   for id, record in @plan.names.records {
     wait = @waits[id]
     last_uses.push(match record.kind {
-      :address => last_expiry(record, wait, ordered + wait)
+      :address => last_expiry(record, wait, max(ready, earliest_order(record)) + wait)
       :alias(target) => last_uses[target]
       :flat_alias(target) => last_expiry(record, wait, last_uses[target])
     })
@@ -109,17 +124,17 @@ fn last_expiry(record: Record, shortened: Time, old_until: Time) -> Time {
   max(min(shortened, old_until) + record.lifetime, old_until + record.short_lifetime)
 }
 
-// Returns, at each address's id, the last to end of the names that lead to it, if its switch is
-// ordered at `ordered`. Of equals, that's the first declared.
-pub fn Forecast.last_names(self, ordered: Time) -> List<Ending> {
-  claim @are_last_names(ordered, result)
+// Returns, at each address's id, the last to end of the names that lead to it, if its sites are
+// ready at `ready`. Of equals, that's the first declared.
+pub fn Forecast.last_names(self, ready: Time) -> List<Ending> {
+  claim @are_last_names(ready, result)
 
-  ends = @arrivals_ends(ordered)
+  ends = @arrivals_ends(ready)
   var last = List.filled_by(ends.size, id => Ending { record: id, at: ends[id] })
   for id, address in @addresses {
     invariant every other, ending in last { ending.record == other or ending.record < id }
     invariant last.size == ends.size and every other, ending in last {
-      if @plan.names.records[other].kind is :address { @is_last(other, ordered, ending, id) }
+      if @plan.names.records[other].kind is :address { @is_last(other, ready, ending, id) }
     }
 
     if ends[id] > last[address].at { last[address] = Ending { record: id, at: ends[id] } }
@@ -128,11 +143,9 @@ pub fn Forecast.last_names(self, ordered: Time) -> List<Ending> {
   last
 }
 
-pub spec fn Forecast.are_last_names(self, ordered: Int, names: [Ending]) -> Bool {
+pub spec fn Forecast.are_last_names(self, ready: Int, names: [Ending]) -> Bool {
   names.size == @plan.names.records.size and every address, last in names {
-    if @plan.names.records[address].kind is :address {
-      @is_last(address, ordered, last, names.size)
-    }
+    if @plan.names.records[address].kind is :address { @is_last(address, ready, last, names.size) }
   }
 }
 
@@ -140,15 +153,15 @@ pub spec fn Forecast.are_last_names(self, ordered: Int, names: [Ending]) -> Bool
 pub spec fn Forecast.is_last(
   self,
   address: RecordId,
-  ordered: Int,
+  ready: Int,
   last: Ending,
   count: Int,
 ) -> Bool {
   last.record < @plan.names.records.size
     and @plan.names.address_of(last.record) == address
-    and last.at == @arrivals_end(last.record, ordered)
+    and last.at == @end_if_ready(last.record, ready)
     and every id in 0..count {
-      if @plan.names.address_of(id) == address { last.outlasts(id, @arrivals_end(id, ordered)) }
+      if @plan.names.address_of(id) == address { last.outlasts(id, @end_if_ready(id, ready)) }
     }
 }
 

@@ -7,7 +7,7 @@ test "the forecast for each name is what a run at full delay gives" (seed: u64) 
   plan = faultless_plan(edit rng)
   forecast = Forecast(plan)
   for id, end in arrivals_ends(run_at_full_delay(plan, seed)) {
-    // An address that no site uses is switched at the start.
+    // An address that no site uses only waits for its `switch=`.
     address = plan.names.chain(id).last() else panic("a chain has its start")
     orders = plan.sites
       .filter(site => records_used(plan, site).has(address))

@@ -2,7 +2,7 @@
 // other sites have already moved, and covers every name that leads to any of the site's addresses.
 
 import ./deadline
-import ./forecast { Ending, Forecast, time_to_order }
+import ./forecast { Ending, Forecast, earliest_order, time_to_order }
 import ./messages { SiteId }
 import ./names { RecordId }
 import ./plan { Plan, Site }
@@ -30,9 +30,9 @@ pub spec fn makes_cutoff(ahead: Forecast, site: Site, move_at: Int, cutoff: Int)
   )
 }
 
-spec fn all_in_time(ahead: Forecast, site: Site, ordered: Int, cutoff: Int) -> Bool {
+spec fn all_in_time(ahead: Forecast, site: Site, ready: Int, cutoff: Int) -> Bool {
   every name in 0..ahead.plan.names.records.size {
-    if waits_for(ahead.plan, name, site) { ahead.arrivals_end(name, ordered) <= cutoff }
+    if waits_for(ahead.plan, name, site) { ahead.end_if_ready(name, ready) <= cutoff }
   }
 }
 
@@ -59,13 +59,11 @@ pub proof fn misses_only_if_late(ahead: Forecast, move: LatestMove, cutoff: Time
 
 // With `move=0s`, it's the first declared of the names that end last, and has that name's end.
 spec fn is_last(ahead: Forecast, site: Site, last: Ending) -> Bool {
-  ordered = time_to_order(ahead.plan, site)
+  ready = time_to_order(ahead.plan, site)
   waits_for(ahead.plan, last.record, site)
-    and last.at == ahead.arrivals_end(last.record, ordered)
+    and last.at == ahead.end_if_ready(last.record, ready)
     and every name in 0..ahead.plan.names.records.size {
-      if waits_for(ahead.plan, name, site) {
-        last.outlasts(name, ahead.arrivals_end(name, ordered))
-      }
+      if waits_for(ahead.plan, name, site) { last.outlasts(name, ahead.end_if_ready(name, ready)) }
     }
 }
 
@@ -137,6 +135,10 @@ fn latest_move(ahead: Forecast, site: Site, orders: [Int]) -> Time? {
   }
 
   addresses = addresses_of(ahead.plan, site)
+
+  // No move makes up for a `switch=` that's too late.
+  if addresses.any(id => earliest_order(ahead.plan.names.records[id]) > orders[id]) { return none }
+
   order = addresses.map(id => orders[id]).min() else panic("each site has a name")
   prove every cutoff: Time {
     every ordered: Time {

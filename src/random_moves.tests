@@ -7,7 +7,8 @@ import ./plan_file
 import ./simulation { Simulation }
 import ./times { Seconds, Time, day }
 
-// Chains of up to six names on three servers, which three sites share as they happen to.
+// Chains of up to six names on three servers, which three sites share as they happen to. Some
+// addresses have a `switch=`, which may come before or after their sites' moves.
 pub fn random_plan(edit rng: random.Rng) -> Text {
   var text = "traffic visit-every=5m mail-every=5m\n"
   for server in 0..3 { text.add("name-server ns{server} lag={rng.below(3600)}s\n") }
@@ -19,6 +20,7 @@ pub fn random_plan(edit rng: random.Rng) -> Text {
     shared = "lifetime={lifetime}s on={rng.sample(["ns0", "ns1", "ns2"], server_count).join(",")}"
     short = "short={rng.below(lifetime / 4 + 1)}s"
     text.add(match if id == 0 { 0 } else { rng.below(3) } {
+      0 if rng.chance(0.3) => "address n{id} {shared} {short} switch={rng.below(20_000)}s\n"
       0 => "address n{id} {shared} {short}\n"
       1 => "alias n{id} to=n{rng.below(id)} {shared}\n"
       else => "flat-alias n{id} to=n{rng.below(id)} {shared} {short}\n"
@@ -64,7 +66,17 @@ pub fn faultless_plan(edit rng: random.Rng) -> Plan {
   plan.names = Names {
     records: plan.names.records.map(record => {
       lifetime = Seconds(120 * rng.below(5))
-      Record { ..record, lifetime, short_lifetime: min(lifetime, short_wait(edit rng)) }
+      var changed = Record {
+        ..record,
+        lifetime,
+        short_lifetime: min(lifetime, short_wait(edit rng)),
+      }
+
+      if record.switch_at > 0 and rng.chance(0.7) {
+        changed.switch_at = Seconds(60 * rng.below(10) + short_wait(edit rng))
+      }
+
+      changed
     }),
   }
 
