@@ -57,6 +57,12 @@ pub type Publishing {
   claim every answer in @answers {
     if answer.stage is :switched { @coordinator.may_switch(answer.record, answer.issued) }
   }
+  // So nobody is given the new address before the time that was agreed for it.
+  claim every answer in @answers {
+    every id, record in @coordinator.plan.names.records {
+      if answer.record == id and answer.stage is :switched { answer.issued >= record.switch_at }
+    }
+  }
   // An order to shut down stays safe, however late it arrives.
   claim every envelope in @sent {
     if envelope.message is :shut_down { @coordinator.is_safe_to_shut_down(@now) }

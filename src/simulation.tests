@@ -1,6 +1,9 @@
+import random
 import ./audit { Audit }
 import ./plan_file
+import ./random_moves { random_faults, random_plan }
 import ./times { day, hour, minute }
+import ./names
 
 // With no delay on the network, the times can be worked out by hand.
 const bakery = """
@@ -144,4 +147,28 @@ test "a switch whose time comes first still waits for the site, so nobody arrive
   // This one leaves time for the copy, but an outage holds that up.
   held_up = switched_at("3d1h", "crash old-machine at=2d for=2d")
   expect held_up.shut_down_at == 4 * day + after_move and not Audit.of(held_up).found_harm()
+}
+
+test "through any faults, no server switches an address before its time, and all do in the end" (
+  seed: u64,
+) {
+  set_time_limit(120s)
+  var rng = random.new(seed)
+  var plan = plan_file.parse(random_plan(edit rng) + random_faults(edit rng))
+
+  // A random plan's first name is an address.
+  agreed = times.Seconds(rng.below(40_000))
+  var records = copy plan.names.records
+  records[0].switch_at = agreed
+  plan.names = names.Names { records }
+
+  var simulation = Simulation(plan, seed)
+  while simulation.step(30 * day) {
+    if simulation.servers.any(server => server.stage(0) is :switched) {
+      expect simulation.now >= agreed
+    }
+  }
+
+  expect records[0].servers.all(id => simulation.servers[id].stage(0) is :switched)
+  expect not Audit.of(simulation).found_harm()
 }
