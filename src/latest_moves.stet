@@ -135,6 +135,20 @@ fn latest_move(ahead: Forecast, site: Site, orders: [Int]) -> Time? {
   }
 
   addresses = addresses_of(ahead.plan, site)
+  prove every cutoff: Time {
+    every ready: Time {
+      all_in_time(ahead, site, ready, cutoff) == every address in addresses {
+        ahead.is_in_time(address, ahead.order_time(address, ready), cutoff)
+      }
+    }
+  }
+
+  prove every address in addresses {
+    every ready: Time {
+      ahead.order_time(address, ready)
+        == max(ready, earliest_order(ahead.plan.names.records[address]))
+    }
+  }
 
   // No move makes up for a `switch=` that's too late.
   if addresses.any(id => earliest_order(ahead.plan.names.records[id]) > orders[id]) { return none }
