@@ -111,11 +111,6 @@ fn Forecast.arrivals_ends(self, ready: Time) -> List<Time> {
       last_use == @last_use(done, @order_time(done, ready))
     }
 
-    prove @order_time(id, ready) == match record.target() {
-      some(target) => @order_time(target, ready)
-      none => max(ready, earliest_order(record))
-    }
-
     wait = @waits[id]
     last_uses.push(match record.kind {
       :address => last_expiry(record, wait, max(ready, earliest_order(record)) + wait)

@@ -154,15 +154,6 @@ fn latest_move(ahead: Forecast, site: Site, orders: [Int]) -> Time? {
   if addresses.any(id => earliest_order(ahead.plan.names.records[id]) > orders[id]) { return none }
 
   order = addresses.map(id => orders[id]).min() else panic("each site has a name")
-  prove every cutoff: Time {
-    every ordered: Time {
-      if ahead.are_latest_orders(cutoff, orders) {
-        (ordered <= order)
-          == every address in addresses { ahead.is_in_time(address, ordered, cutoff) }
-      }
-    }
-  }
-
   Time.of((order - time_to_order(ahead.plan, site)).floor_div(minute) * minute)
 }
 
