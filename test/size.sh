@@ -28,6 +28,16 @@ code=0
 [ "$(grep -c 'too late even if moved at once, because of s0$' out)" = 1000 ]
 [ "$(grep -c ': until day' out)" = 2001 ]
 
+# Each mail address has its own agreed time, and the last is at day 2 16:39:00.
+awk '/^address mail/ { $0 = $0 " switch=2d" n++ "m" } { print }' varied.plan > agreed.plan
+"$PROGRAM" agreed.plan > out
+grep -qx 'Record delaying shutdown: mail.s999' out
+code=0
+"$PROGRAM" agreed.plan --by 2d --until 1d23h > out || code=$?
+[ $code = 1 ]
+[ "$(grep -c 'too late even if moved at once' out)" = 1000 ]
+grep -qx '  Its switch is planned for day 2 16:39:00.' out
+
 awk 'BEGIN {
   print "name-server ns\naddress n0 lifetime=1s on=ns"
   for (n = 1; n <= 20000; n++) print "flat-alias n" n " to=n" n - 1 " lifetime=1s on=ns"
