@@ -20,12 +20,29 @@ Forwarding can stop once late arrivals have ended and their mail has been passed
 hold it up, the report gives the end of arrivals on a line of its own.
 
 `--until` stops the run at that time, to show what it's waiting for. By default that's 30 days after
-the last planned move. `--seed` chooses the traffic and the network's faults. The exit code is 0 if
-the old machine shut down, 1 if it hadn't yet, 2 for a bad plan or option, and 3 if the run did harm,
-which would be a bug. With `--by`, it's 4 in place of 0 if the shutdown came too late.
+the last planned move or `switch=`, whichever is later. `--seed` chooses the traffic and the network's
+faults. The exit code is 0 if the old machine shut down, 1 if it hadn't yet, 2 for a bad plan or option,
+and 3 if the run did harm, which would be a bug. With `--by`, it's 4 in place of 0 if the shutdown
+came too late.
 
 If the old machine hasn't shut down, the last lines say which of the old machine, the new machine and
 the coordinator are down or cut off when the run stops, in that order.
+
+## Switching at an agreed time
+
+An address is usually switched once its sites have moved. To hold it until a time that you've agreed
+with its customer, give it a `switch=`:
+
+    address shop.ie lifetime=1d on=ns switch=2d3h
+
+The coordinator orders the switch at its first once-a-minute turn from then on, or once it's back if
+it's down or cut off. Each server then takes its `lag` to publish it. The lifetime is still shortened at
+the start. If a run stops before that time, the switch isn't overdue, and if it's blamed, the reason is
+`Its switch is planned for day 2 03:00:00.`
+
+**The switch still waits for every site that uses the address,** or people would be sent to a machine
+that doesn't have their site. So plan each `move=` early enough for its copy to end first, and check in
+the timeline that it does.
 
 ## Planning back from the end of the contract
 
@@ -55,7 +72,9 @@ This takes the place of the timelines:
   that none is lost or repeated, and that no node is out. Each is the last whole-minute `move=` with
   which late arrivals end by the cutoff for every name that leads to one of the site's addresses, even
   another site's name, once the other sites have moved. Sites that can't make it come first, largest
-  miss first, and then those with the least time to spare.
+  miss first, and then those with the least time to spare. A `switch=` counts just as in a run, so one
+  that's too late for the cutoff leaves its sites no move. A latest move only meets the cutoff, and may
+  be too late to keep an earlier `switch=`.
 - **The earliest end** is the first TIME with which every site has a latest move.
 
 To plan a move:
@@ -63,8 +82,8 @@ To plan a move:
 1. Run it with `--by` and the end of your contract.
 2. If a site is too late even if moved at once, no `move=` will help. Give yourself until the earliest
    end, or cut what the blamed name waits for: its `lifetime` and `short`, those of the names that it
-   points to, their servers' `lag`, or the site's `copy`. Only lower `lifetime=` once nobody can still
-   remember the longer one.
+   points to, their servers' `lag`, its address's `switch`, or the site's `copy`. Only lower `lifetime=`
+   once nobody can still remember the longer one.
 3. Where a line says "but it's planned for", set the site's `move=` to the time that's shown, or earlier.
 4. Run it again. If neither kind of line is left, then with no loss or outage the old machine is off by
    TIME, whatever the seed.
@@ -82,7 +101,7 @@ defaults. A name has to be declared above its first use. Times are written as `9
 | Line | Meaning |
 |-|-|
 | `name-server NAME [lag=0s]` | Publishes each update `lag` after it arrives. |
-| `address NAME lifetime=TIME on=SERVER,… [short=5m]` | Gives the old machine's address, until it's switched. Its lifetime is first cut to `short`. |
+| `address NAME lifetime=TIME on=SERVER,… [short=5m] [switch=0s]` | Gives the old machine's address, until it's switched. Its lifetime is first cut to `short`. It's switched once its sites have moved, and never before `switch`. |
 | `alias NAME to=NAME lifetime=TIME on=SERVER,…` | Points to another name, as a CNAME or MX record does. It never changes. |
 | `flat-alias NAME to=NAME lifetime=TIME on=SERVER,… [short=5m]` | Its server looks the other name up and gives the address as its own, as for an ALIAS record. The lifetimes add up. |
 | `site NAME web=NAME,… mail=NAME,… move=TIME [copy=10m]` | A customer, the names that reach it (`web`, `mail` or both), when to move it and how long that takes. |
@@ -104,7 +123,7 @@ too early. A parked or spare name goes under a site of its own, such as
 
 The command doesn't run src/publishing.stet, src/handover.stet or src/cutover.stet. They join its
 real nodes by a network that may lose, delay, repeat or reorder any message, with crashes at any
-time, and the first four points hold for every plan and every such run.
+time, and the first five points hold for every plan and every such run.
 
 - **No visitor finds the old machine gone** (src/cutover.stet). Once it has shut down, no visitor or
   sender is on the way to it, and no answer that a name server really gave still leads there. That
@@ -113,6 +132,8 @@ time, and the first four points hold for every plan and every such run.
 - **Nobody is given the new address too early** (src/cutover.stet, src/handover.stet). No server gives
   it until the new machine has each site whose web or mail names lead to that record, by any chain.
   Nor is a site forwarded, or reported as moved, before the new machine has it.
+- **No address is switched before its `switch=`** (src/publishing.stet). No server gives the new address
+  for it before that time.
 - **No accepted message is lost or delivered twice** (src/handover.stet). Each is in its new mailbox
   exactly once, or is on the disk of the old machine, which hasn't shut down. Neither machine files
   one, or passes it on, under another site (src/old_machine.stet, src/new_machine.stet).
@@ -126,8 +147,9 @@ time, and the first four points hold for every plan and every such run.
   mail was passed on, if that's later. It has none while it has mail on the old machine, or could
   still get some there. The machine's times are the same, for all names and all sites.
 - **The coordinator doesn't hold the move up** (src/coordinator.stet). At each tick, it asks for every
-  move that's due and every update that's allowed and unconfirmed. It orders the shutdown exactly
-  when it has heard that every site has moved, and all arrivals have ended.
+  move that's due and every update that's allowed and unconfirmed. A switch is allowed once its time has
+  come, and it has heard that the address's sites have moved. It orders the shutdown exactly when it
+  has heard that every site has moved, and all arrivals have ended.
 - **The old machine only goes off when it's told to,** and never with a site to serve or mail to
   pass on (src/old_machine.stet).
 - **A name server only confirms what it has published,** never takes that back, and only switches a
@@ -167,7 +189,8 @@ declares it and no other site uses it.
   or delay the old machine is off within a minute of the last old answer. A name server that's lost
   for good only holds up the addresses that it hadn't confirmed.
 - Putting the safe times into the report, and which record is named as the one to blame. Both are
-  read back from the reports of random moves, and compared with the model.
+  read back from the reports of random moves, and compared with the model. How a `switch=` that's
+  still to come is ranked, and the default limit of a run, are tested on examples.
 - The other reasons that are given for an unfinished move, which are compared with the state of the
   nodes.
 - That the lines about outages are printed last, in order, and for the time that the run stopped.
@@ -189,8 +212,9 @@ had moved, and old answers that outlive the machine.
 ## Speed
 
 With the default traffic, a thousand sites take about a second, or about a minute if the move is
-stuck and runs its full 30 days. Heavy mail that can't be passed on takes longer, since all of it is
-sent again each minute. `--until` cuts such a run short.
+stuck and runs its full 30 days. A run takes longer the further off its last `move=` or `switch=` is.
+Heavy mail that can't be passed on takes longer too, since all of it is sent again each minute.
+`--until` cuts such a run short.
 
 `--by` adds a few milliseconds for a thousand sites. The latest moves take one pass over the names for
 each different copy time. A stuck move runs until TIME, if that's later than its usual limit.
