@@ -121,70 +121,88 @@ too early. A parked or spare name goes under a site of its own, such as
 
 ## What's proved
 
-The command doesn't run src/publishing.stet, src/handover.stet or src/cutover.stet. They join its
-real nodes by a network that may lose, delay, repeat or reorder any message, with crashes at any
-time, and the first five points hold for every plan and every such run.
+The proofs are about the nodes' rules and the calculations. The simulator that runs them, the reading of
+your plan and the printing of the answers are only tested.
 
-- **No visitor finds the old machine gone** (src/cutover.stet). Once it has shut down, no visitor or
-  sender is on the way to it, and no answer that a name server really gave still leads there. That
-  covers any chain of names, and answers from before a lifetime was shortened. A crash or a cut can
-  still cost a visitor a page.
-- **Nobody is given the new address too early** (src/cutover.stet, src/handover.stet). No server gives
-  it until the new machine has each site whose web or mail names lead to that record, by any chain.
-  Nor is a site forwarded, or reported as moved, before the new machine has it.
-- **No address is switched before its `switch=`** (src/publishing.stet). No server gives the new address
-  for it before that time.
+**In any move.** These hold for every plan, with crashes at any time, on a network that may lose, delay,
+repeat or reorder any message. The proofs join the real nodes in src/publishing.stet, src/handover.stet
+and src/cutover.stet, which the command doesn't run.
+
+- **The old machine never shuts down too early** (src/cutover.stet). By then, no visitor or sender is on
+  the way to it, and no remembered answer still leads there. That covers any chain of names, and answers
+  from before a lifetime was shortened. An outage or a lost message can still cost a visitor a page.
+- **Nobody is sent to the new machine before their site is there** (src/cutover.stet,
+  src/handover.stet). No server gives the new address until the new machine has been sent each site whose
+  names lead to it. Nor is a site forwarded, or reported as moved, before then. That a site is only sent
+  once its `copy` time is over is only tested.
+- **No address is switched before its `switch=`** (src/publishing.stet). It may be switched later.
 - **No accepted message is lost or delivered twice** (src/handover.stet). Each is in its new mailbox
-  exactly once, or is on the disk of the old machine, which hasn't shut down. Neither machine files
-  one, or passes it on, under another site (src/old_machine.stet, src/new_machine.stet).
-- **The ledger is true** (src/publishing.stet, src/coordinator.stet). The coordinator enters just the
-  confirmations and moves that it's sent, dated when it first hears them, and is never ahead of what
-  a server publishes. A server counts as giving the long lifetime and the old address until its
-  confirmation is in the ledger. So whoever uses a real old answer arrives before the safe time.
-- **The safe times are exact for what the nodes know** (src/safe_time.stet, src/ledger.stet). A
-  site's arrivals end at the first second at which nobody could still come by any of its own names,
-  and nothing that's heard afterwards can make that later. Its safe time is then, or when its last
-  mail was passed on, if that's later. It has none while it has mail on the old machine, or could
-  still get some there. The machine's times are the same, for all names and all sites.
-- **The coordinator doesn't hold the move up** (src/coordinator.stet). At each tick, it asks for every
-  move that's due and every update that's allowed and unconfirmed. A switch is allowed once its time has
-  come, and it has heard that the address's sites have moved. It orders the shutdown exactly when it
-  has heard that every site has moved, and all arrivals have ended.
+  exactly once, or is on the disk of the old machine, which hasn't shut down. Neither machine puts one
+  under the wrong site (src/old_machine.stet, src/new_machine.stet).
+- **An update only counts once it's confirmed** (src/publishing.stet, src/coordinator.stet). Until the
+  coordinator hears that a server has published it, that server counts as giving the long lifetime, or the
+  old address. So whoever uses an old answer arrives before the safe time.
+
+**Each node.**
+
+- **The coordinator doesn't hold the move up** (src/coordinator.stet). At each turn, it asks for every
+  move and update that's due and unconfirmed. A switch is due once its time has come, and it has heard
+  that the address's sites have moved. It orders the shutdown exactly when it has heard that every site
+  has moved, and late arrivals have ended.
 - **The old machine only goes off when it's told to,** and never with a site to serve or mail to
   pass on (src/old_machine.stet).
 - **A name server only confirms what it has published,** never takes that back, and only switches a
   record that it's asked to (src/name_server.stet).
-- **A plan only runs if each of its names is used** (src/main.stet), and the check for that refuses no
-  other plan (src/plan_file.stet). It finds the first unused name (src/plan.stet).
-- **The nodes that are called down or cut off are just those that are** (src/report.stet,
-  src/outages.stet). The list of reasons for an unfinished run has the line for the old machine, the
-  new machine or the coordinator exactly if one of the plan's outages of it covers the time it's given.
-- **The records that run past the cutoff are all found** (src/deadline.stet). The list has each address
-  and flat alias by which someone could still arrive at the cutoff, for all that's been confirmed, and
-  no other name. The cutoff is the deadline less a minute and three delays.
-- **Each latest move is exact for the forecast** (src/latest_moves.stet). Every site gets an answer. A
-  `move=` makes the cutoff, for every name that leads to the site's addresses, just if it's no later
-  than that whole minute. The name to blame is the first declared of those that end last, and the
-  earliest end is the first deadline that none of those misses.
-- **The forecast follows the ledger's rules** (src/forecast.stet). If confirmations come no later than
-  it supposes, no old answer outlives it. If they come no sooner, one could last just that long. When
-  the nodes order a switch and confirm it is only tested.
-- **A run in which the audit finds harm exits with 3,** and a run only exits with 0 or 4 if the audit
-  finds none and the old machine has shut down. It's 4 just if that was after the deadline that was
-  read (src/main.stet).
 
-These assume that nodes save before they reply and keep what they saved, that nobody forges a message
-from a node, that caches obey lifetimes from the moment of issue, that the coordinator's clock keeps
-true time, and that no visitor's or sender's trip takes longer than `delay`. They also trust the plan:
-each site has to list all of its names, and `lifetime=` has to be the longest that anyone may still
-remember, even if you've already shortened it by hand. A forgotten name is only caught if the plan
-declares it and no other site uses it.
+**The command's answers.**
+
+- **The safe times are exact for what's been confirmed** (src/safe_time.stet, src/ledger.stet). A site's
+  late arrivals end at the first second at which nobody could still come by any of its names, and no
+  later confirmation can put that off. Its safe time is then, or when its last mail was passed on, if
+  that's later. It has none while it has mail on the old machine, or could still get some there. The same
+  goes for the whole machine.
+- **A plan only runs if each of its names is used** (src/main.stet). That check finds the first unused
+  name, and refuses no other plan (src/plan.stet, src/plan_file.stet).
+- **A node is called down or cut off just if it is** (src/report.stet, src/outages.stet), by the plan's
+  outages. That's in an unfinished run's last lines, for the two machines and the coordinator.
+- **Harm is never reported as success** (src/main.stet). Each run ends with an audit, which is described
+  below, and exits with 3 if that finds harm. It only exits with 0 or 4 if the old machine has shut down
+  with no harm found, and it's 4 just if that was after `--by`.
+
+**With `--by`.** The latest moves rest on a *forecast* of when each name's late arrivals end. It supposes
+that every message takes the full `delay`, with no loss or outage. That the nodes really order and confirm
+each step when it supposes is only tested, and so is being off by TIME.
+
+- **The records that run past the cutoff are all found** (src/deadline.stet). They're just the addresses
+  and flat aliases by which someone could still arrive at the cutoff, going by what's been confirmed. The
+  cutoff is TIME, less a minute and three delays.
+- **The forecast counts old answers just as the coordinator does** (src/forecast.stet). If confirmations
+  come no later than it supposes, no old answer outlives it. If they come no sooner, one could last just
+  that long.
+- **Each latest move is exact for the forecast** (src/latest_moves.stet). Every site gets an answer. With
+  the other sites already moved, a `move=` makes the cutoff just if it's no later than the one that's
+  given. A site that can't make it is told the name that would end last. The earliest end is the first
+  TIME that every site could make.
+
+**The proofs assume** that nodes save before they reply and keep what they saved, that nobody forges a
+message from a node, that caches obey lifetimes from the moment of issue, that the coordinator's clock
+keeps true time, and that no visitor's or sender's trip takes longer than `delay`.
+
+**They also trust your plan,** so check these by hand:
+
+- Each site lists all of its names. A forgotten name is only caught if the plan declares it and no other
+  site uses it.
+- Each `on=` lists every server that publishes the name. A forgotten server is never waited for.
+- No flat alias is written as an `alias`, which would leave its lifetime out.
+- Each `lifetime=` is the longest that anyone may still remember, even if you've already shortened it.
 
 ## What's only tested
 
 - The simulator: its wiring of the nodes, its network, faults, caches and traffic. Random plans with
   random faults, some of which never end, are held to a plain model of what the servers really
   published.
+- That late visits are forwarded and get their page, and that copies and updates take their `copy` and
+  `lag` times.
 - That a move finishes once its faults end, with all accepted mail delivered, and that with no faults
   or delay the old machine is off within a minute of the last old answer. A name server that's lost
   for good only holds up the addresses that it hadn't confirmed.
