@@ -53,3 +53,61 @@ These follow README.md and NOTES.md, but could hurt. The first three use this pl
 6. **The old machine goes off even if the new one has been lost.** With one web site, `lifetime=1h`,
    `move=0s` and `crash new-machine at=30m`, it shuts down at day 0 01:02 and exits with 0. Only the
    timeline names the crash, and `--by` leaves that out. Should the last lines say so?
+
+## 2027-01-09, at d2988c8
+
+I looked where the review above didn't, and found no new bug. Its bug about speed is still open.
+
+### What I tried
+- **Timelines.** 10,000 random plans with no delay, and up to eight outages that overlap, last no time, or
+  fall a second either side of a turn. A separate model of the nodes gave each event but the last forwarded
+  arrival, each site's safe time and blame, and the shutdown. All agreed to the second.
+- **Mail and totals.** 3,000 plans with frequent mail, outages, up to 85% loss and up to 30 minutes' delay.
+  The totals added up, nothing was forwarded after its site's safe time, and `--by` didn't change the run.
+  No safe time that was printed with an early `--until` turned out too soon.
+- **The earliest end.** 3,000 plans with up to an hour's delay, moved at their latest for the earliest end or
+  soon after. All were off by TIME, and a second before the earliest end always left a site too late. In the
+  600 with no delay, moving one site a second later always missed the cutoff.
+- **Size.** 10,000 sites on one address, 2,000 name servers, nightly crashes, a day's delay, total loss,
+  a visit every 10 seconds, and a 68-year lifetime. None took over 20 s. A thousand sites with the new machine
+  lost took 52 s with `move=1d`, and 91 s with `move=30d`, which looks like the bug above.
+- **Files.** The example cut short at every byte, a plan replaced during a run, a folder as the plan, a full
+  disk for the output, and times written as in a zone file (`3600`, `1D`, `1M`), which are refused.
+
+### For the owner to decide
+These can be read as following README.md and NOTES.md, but could hurt. All but the first add to this plan:
+
+    name-server ns
+    address a.ie lifetime=1h on=ns
+    site a web=a.ie mail=a.ie move=1h
+
+1. **A flat alias's server is never waited for, even if it has confirmed nothing.**
+
+       name-server ns
+       name-server reg
+       address h.ie lifetime=1h on=ns
+       flat-alias a.ie to=h.ie lifetime=1h on=reg
+       site a web=a.ie move=1d
+       cut reg at=0s
+
+   This shuts down at day 1 01:19:01, and exits with 0. It allows for a.ie's unshortened lifetime, but trusts
+   that reg, cut off for good, still looks h.ie up. If reg kept giving the last address that it had, every
+   visitor would find the old machine gone. NOTES.md says of any server that hasn't confirmed that
+   "forwarding goes on for good", while README.md says that it only holds up addresses. Which do you want?
+2. **A deadline that's missed through an outage has no reason given.** Add
+   `crash coordinator at=1h17m for=9d`, and run with `--by 5d`. The machine goes off on day 9, with exit
+   code 4. But the report lists no late record, has no complaint about the move, and blames a.ie, which ended
+   on day 0. It never mentions the coordinator, or says that TIME was missed. Should it say both?
+3. **A copy that keeps starting again looks like one that's only slow.** Give the site `copy=30h`, and add a
+   nightly `crash old-machine at=0d3h for=2m`, `at=1d3h` and so on, up to day 30. The copy never ends. On day 30
+   the only reason is "It can't be switched until a has moved, which is planned for day 0 01:00:00", as it is
+   with `network lose=100%`. The timeline lists the crashes, but has one "copying begins". An earlier ticket
+   objected to that reason for a dead new machine. Should it say that the move is overdue, and why?
+4. **A run can succeed with nearly all of its mail undelivered.** Add `crash old-machine at=0s for=3d`. It exits
+   with 0 and "71 written, 1 accepted, 1 delivered once", and 5 pages for 453 visits. The other 70 messages are
+   with their senders, who never give up here, though real ones do after a few days. Should the last lines say
+   how many are waiting?
+5. **The totals and the last lines can disagree about held mail.** Add `network delay=30s`,
+   `traffic mail-every=1m` and `cut old-machine at=1h13m`, and run with `--until 1d`. It prints "0 still on the
+   old one", and then "It still has mail to pass on". The mail was delivered, but the old machine hasn't heard
+   so. Nothing is at risk, though you can't tell which line to believe. Should it say that?
