@@ -808,6 +808,7 @@ test "a run lasts until a distant switch, which waits for the coordinator" with 
         Network: 23 sent, 0 lost, 0 repeated.
         Visits: 0 made, 0 pages received.
         Mail: 0 written, 0 accepted, 0 delivered once on the new machine, 0 still on the old one.
+        Missed switch: shop.ie was agreed for day 45 00:00:00, and confirmed at day 45 00:31:00.
 
         Record delaying shutdown: shop.ie
           At day 45 00:31:00, ns could give the old address for shop.ie, to keep for 5m.
@@ -908,6 +909,7 @@ test "an overdue switch is blamed before one that's still to come" with scenario
         Network: 757 sent, 0 lost, 0 repeated.
         Visits: 0 made, 0 pages received.
         Mail: 0 written, 0 accepted, 0 delivered once on the new machine, 0 still on the old one.
+        Missed switch: club.ie was agreed for day 1 12:00:00, and isn't confirmed yet.
 
         Record delaying shutdown: club.ie
           Its switch isn't confirmed by lost, so it counts as still giving the old address.
@@ -967,6 +969,92 @@ test "a switch that's too late for the cutoff leaves its site no move" with scen
           At day 3 02:01:00, ns could give the old address for shop.ie, to keep for 5m.
         Forwarding can safely stop at day 3 02:06:01.
         The old machine shut down at day 3 02:07:00.
+
+        """,
+    }
+  })
+}
+
+test "a switch that waited for its site is reported as missed" with scenarios {
+  scenarios.run(main, autostart: false, () => {
+    plan_text = """
+      name-server ns
+      address shop.ie lifetime=1d on=ns switch=2d3h
+      site shop web=shop.ie move=5d
+      """
+
+    expect run_plan(quiet + plan_text) == CommandResult {
+      stdout: """
+        shop
+          day 0 00:01:00  ns confirms that shop.ie is shortened from 1d to 5m
+          day 5 00:00:00  copying begins
+          day 5 00:10:00  the site is on the new machine, and forwarding begins
+          day 5 00:12:00  ns confirms that shop.ie is switched
+          day 5 00:17:00  the last old answer for shop.ie expires
+          Forwarding can safely stop at day 5 00:17:01, because of shop.ie.
+
+        Network: 23 sent, 0 lost, 0 repeated.
+        Visits: 0 made, 0 pages received.
+        Mail: 0 written, 0 accepted, 0 delivered once on the new machine, 0 still on the old one.
+        Missed switch: shop.ie was agreed for day 2 03:00:00, and confirmed at day 5 00:12:00.
+
+        Record delaying shutdown: shop.ie
+          At day 5 00:12:00, ns could give the old address for shop.ie, to keep for 5m.
+        Forwarding can safely stop at day 5 00:17:01.
+        The old machine shut down at day 5 00:18:00.
+
+        """,
+    }
+  })
+}
+
+test "each missed switch is listed in declared order, also with --by" with scenarios {
+  scenarios.run(main, autostart: false, () => {
+    plan_text = """
+      name-server ns
+      name-server slow lag=1h
+      name-server lost
+      address pub.ie lifetime=1h on=ns,slow switch=5h
+      address edge.ie lifetime=1h on=ns switch=2h10m
+      address over.ie lifetime=1h on=ns switch=2h9m59s
+      address club.ie lifetime=1h on=ns,lost switch=4h
+      address choir.ie lifetime=1h on=ns switch=0s
+      address gaa.ie lifetime=1h on=slow,ns switch=3h
+      site pub web=pub.ie move=1h
+      site edge web=edge.ie,over.ie move=2h
+      site club web=club.ie move=1h
+      site choir web=choir.ie move=2h
+      site gaa web=gaa.ie move=3h
+      crash lost at=3h
+      """
+
+    expect run_plan(quiet + plan_text, "--by 1d --until 12h") == CommandResult {
+      exit_code: 1,
+      stdout: """
+        To be off by day 1 00:00:00, late arrivals have to end by day 0 23:59:00.
+
+        Records that run past that:
+          club.ie: no safe end yet
+
+        Latest moves, with nothing lost and no outage:
+          gaa: move=22h42m
+          edge: move=23h41m
+          choir: move=23h41m
+          pub: move=22h42m
+          club: move=23h41m
+        The earliest end to plan for is day 0 06:06:01.
+
+        Network: 764 sent, 0 lost, 0 repeated.
+        Visits: 0 made, 0 pages received.
+        Mail: 0 written, 0 accepted, 0 delivered once on the new machine, 0 still on the old one.
+        Missed switch: over.ie was agreed for day 0 02:09:59, and confirmed at day 0 02:12:00.
+        Missed switch: club.ie was agreed for day 0 04:00:00, and isn't confirmed yet.
+        Missed switch: gaa.ie was agreed for day 0 03:00:00, and confirmed at day 0 04:11:00.
+
+        Record delaying shutdown: club.ie
+          Its switch isn't confirmed by lost, so it counts as still giving the old address.
+        Forwarding has no safe end yet.
+        The old machine has not shut down by day 0 12:00:00.
 
         """,
     }
