@@ -1,10 +1,9 @@
 # Notes
 
 ## Open questions
-- **What should happen if a `switch=` comes before one of the address's sites has moved?** The ticket
-  has the switch ordered at TIME, but that would send visitors and mail to a machine that doesn't have
-  the site, against rule 5. So the switch waits for the site, and the agreed time is missed. The plan
-  isn't refused, and there's no warning. Do you want one?
+- **When has a site "moved in time" for a `switch=`?** Rule 13 takes it to mean that the coordinator has
+  heard of the move by then. A timeline shows the site on the new machine up to a `delay` before that.
+  So a site that gets there in the last `delay` can still miss the switch, and you're told that it did.
 - **Should such an address be blamed for its site's move even before TIME?** As the ticket says, a run
   that stops before TIME ranks it by TIME and says that its switch is planned for then, even if its
   site's `move=` is later. Only from TIME on does it rank by that move, and name the site.
@@ -25,6 +24,8 @@
 10. No latest move is earlier than it need be: at full delay, a minute more would miss the cutoff.
 11. I'm shown every address and flat alias that runs past the cutoff, and no other.
 12. An address with `switch=` is never switched before that time, whatever is lost, repeated or down.
+13. I'm told of every missed switch, and of no other. None is missed if its sites have moved in time,
+    with no loss or outage.
 
 ## Other rules
 - There are two kinds of alias, and only a flat alias's lifetimes add up. Visitors follow an `alias`
@@ -38,6 +39,7 @@
   time even if the shortening isn't confirmed.
 - An address's switch is ordered at the first turn at which the coordinator has heard that all of its
   sites have moved, and its `switch=` has come. So `switch=0s` is the same as none.
+- A run that stops at a server's very last second, without its confirmation, counts the switch as missed.
 - Every other mistake, in the plan or in an option, is reported before an unused name. Of several
   unused names, the first declared is given. A name server may publish nothing.
 - A bad `--until` is reported before a bad `--by`. A cutoff at the very start is allowed.

@@ -41,8 +41,16 @@ the start. If a run stops before that time, the switch isn't overdue, and if it'
 `Its switch is planned for day 2 03:00:00.`
 
 **The switch still waits for every site that uses the address,** or people would be sent to a machine
-that doesn't have their site. So plan each `move=` early enough for its copy to end first, and check in
-the timeline that it does.
+that doesn't have their site. So plan each `move=` early enough for its copy to end first, and for the
+coordinator to hear of it. A plan that doesn't is still allowed.
+
+A switch is *missed* if one of its servers hasn't confirmed it by `switch=`, plus that server's `lag`, two
+minutes and twice the network's `delay`. That very second is in time. A run that stops before then doesn't
+count it, and `switch=0s` is never missed. Each missed address gets a line after the totals, in the order
+they're declared, with its last server's confirmation. The exit code doesn't change.
+
+    Missed switch: a.ie was agreed for day 2 03:00:00, and confirmed at day 5 00:13:05.
+    Missed switch: b.ie was agreed for day 1 12:00:00, and isn't confirmed yet.
 
 ## Planning back from the end of the contract
 

@@ -96,7 +96,7 @@ pub fn time_to_order(plan: Plan, site: Site) -> Time {
 }
 
 // From the tick that asks for an update until the coordinator hears that it's published.
-fn time_to_confirm(plan: Plan, server: Server) -> Time {
+pub fn time_to_confirm(plan: Plan, server: Server) -> Time {
   next_tick(plan.network.delay + server.lag) + plan.network.delay
 }
 

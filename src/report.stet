@@ -6,6 +6,8 @@ import ./deadline { Deadline }
 import ./deadline_report
 import ./delay
 import ./ledger { Outlook }
+import ./missed_switches
+import ./names { RecordId }
 import ./outages
 import ./safe_time { SafeTime }
 import ./simulation { Simulation }
@@ -21,7 +23,7 @@ pub fn text(run: Simulation, audit: Audit, limit: Time, due: Deadline? = none) -
     none => timelines(run, outlooks, end)
   }
 
-  opening + totals(run, audit) + "\n" + verdict(run, outlooks, end)
+  opening + totals(run, audit, end) + "\n" + verdict(run, outlooks, end)
 }
 
 fn timelines(run: Simulation, outlooks: [Outlook], end: Time) -> Text {
@@ -58,7 +60,7 @@ fn forwarding(safe: SafeTime, blame: Str) -> List<Text> {
   }
 }
 
-fn totals(run: Simulation, audit: Audit) -> Text {
+fn totals(run: Simulation, audit: Audit, end: Time) -> Text {
   network = run.network
   var out = """
     Network: {network.sent} sent, {network.lost} lost, {network.repeated} repeated.
@@ -67,8 +69,22 @@ fn totals(run: Simulation, audit: Audit) -> Text {
 
     """
 
+  for id in missed_switches.of(run.coordinator, end) { out.add("{missed_switch(run, id)}\n") }
   if audit.found_harm() { out.add("This run did harm, which is a bug: {audit}\n") }
   out
+}
+
+fn missed_switch(run: Simulation, id: RecordId) -> Text {
+  record = run.coordinator.plan.names.records[id]
+  agreed = "Missed switch: {record.name} was agreed for {time_text(record.switch_at)}"
+  var last: Time = 0
+  for server in record.servers {
+    at = run.coordinator.ledger.confirmed(id, server).switched
+      else return "{agreed}, and isn't confirmed yet."
+    last = max(last, at)
+  }
+
+  "{agreed}, and confirmed at {time_text(last)}."
 }
 
 fn verdict(run: Simulation, outlooks: [Outlook], end: Time) -> Text {

@@ -1,0 +1,54 @@
+// Finds the addresses that weren't switched at the time that was agreed in their `switch=`.
+
+import ./coordinator { Coordinator }
+import ./forecast { time_to_confirm }
+import ./names { Record, RecordId }
+import ./plan { Plan, Server }
+import ./simulation { tick_length }
+import ./times { Time, minute }
+
+// Returns the addresses whose switches had been missed when the run stopped, at `end`.
+pub fn of(coordinator: Coordinator, end: Time) -> List<RecordId> {
+  // It has each one that a server didn't confirm in time, and no other, in the plan's order.
+  claim every id: RecordId { result.has(id) == is_missed(coordinator, id, end) }
+  claim result.is_sorted()
+
+  plan = coordinator.plan
+  var missed = List<RecordId>()
+  for id, record in plan.names.records {
+    invariant missed.is_sorted()
+    invariant every other: RecordId {
+      missed.has(other) == (other < id and is_missed(coordinator, other, end))
+    }
+
+    is_late = record.servers.any(server => {
+      due = last_second(plan, record, plan.servers[server])
+      match coordinator.ledger.confirmed(id, server).switched {
+        some(at) => at > due
+        none => end >= due
+      }
+    })
+
+    if record.switch_at > 0 and is_late { missed.push(id) }
+  }
+
+  missed
+}
+
+spec fn is_missed(coordinator: Coordinator, id: RecordId, end: Time) -> Bool {
+  plan = coordinator.plan
+  record = plan.names.records.get(id) else return false
+  record.switch_at != 0 and any server in record.servers {
+    due = record.switch_at + (plan.servers.get(server)?.lag else 0) + 120 + 2 * plan.network.delay
+    heard = coordinator.ledger.confirmed(id, server).switched
+    if heard is some(at) { at > due } else { due <= end }
+  }
+}
+
+// The last time at which this server's confirmation of the switch is in time.
+fn last_second(plan: Plan, address: Record, server: Server) -> Time {
+  // Nobody is blamed for a switch that's ordered at the next tick, and keeps the forecast's pace.
+  claim address.switch_at + tick_length + time_to_confirm(plan, server) <= result
+
+  address.switch_at + server.lag + 2 * minute + 2 * plan.network.delay
+}
