@@ -59,9 +59,15 @@ test "a switch is planned until its very second, whether or not its site has mov
 }
 
 test "a switch that's past its time is put down to the site that it waits for" {
-  agreed = text.replace("on=ours,theirs", "on=ours,theirs switch=30m")
-  expect delay_at(1799, agreed).reasons == ["Its switch is planned for day 0 00:30:00."]
-  expect delay_at(1800, agreed) == delay_at(1800, text)
+  agreed = text.replace("on=ours,theirs", "on=ours,theirs switch=1h1s")
+  expect delay_at(hour, agreed).reasons == ["Its switch is planned for day 0 01:00:01."]
+  expect delay_at(hour + 1, agreed) == delay_at(hour + 1, text)
+}
+
+test "a switch that's no later than its site's move is never said to be planned" {
+  agreed = text.replace("on=ours,theirs", "on=ours,theirs switch={each("30m", "1h")}")
+  limit = each(0, 1799, 1800, hour - 1, hour)
+  expect delay_at(limit, agreed) == delay_at(limit, text)
 }
 
 fn blamed(limit: Time, first: Str, second: Str, move: Str) -> Text {
@@ -84,6 +90,9 @@ test "a planned switch ranks by its time among the moves, and the first declared
 test "from its time on, a switch is overdue, or else ranks by its site's move" {
   expect blamed(day + 29, "switch=1d30s", "", "2d") == "second"
   expect blamed(day + 30, "switch=1d30s", "", "2d") == "first"
-  expect blamed(day - 1, "switch=2d", "switch=1d", "3d") == "first"
   expect blamed(day, "switch=2d", "switch=1d", "3d") == "second"
+}
+
+test "a switch that's before its site's move ranks by that move, even before its time" {
+  expect blamed(day - 1, "switch=2d", "switch=1d", "3d") == "second"
 }
