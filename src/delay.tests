@@ -1,5 +1,9 @@
+import random
+import ./names { Names, Record }
+import ./plan { Plan }
 import ./plan_file
-import ./times { Time, day, hour }
+import ./random_moves { random_plan, records_used }
+import ./times { Seconds, Time, day, hour }
 
 const text = """
   network delay=0s
@@ -11,8 +15,10 @@ const text = """
   site shop web=apex move=1h
   """
 
-fn delay_at(limit: Time, plan_text: Str) -> Delay {
-  var run = Simulation(plan_file.parse(plan_text), 1)
+fn delay_at(limit: Time, plan_text: Str) -> Delay { delay_in(plan_file.parse(plan_text), limit) }
+
+fn delay_in(plan: Plan, limit: Time) -> Delay {
+  var run = Simulation(plan, 1)
   run.run(limit)
   outlooks = run.coordinator.ledger.outlooks(run.coordinator.plan.names)
   last = run.coordinator.delaying(outlooks, limit) else panic("there are names")
@@ -95,4 +101,32 @@ test "from its time on, a switch is overdue, or else ranks by its site's move" {
 
 test "a switch that's before its site's move ranks by that move, even before its time" {
   expect blamed(day - 1, "switch=2d", "switch=1d", "3d") == "second"
+}
+
+test "a switch= only counts in the blame if all of its sites are planned before it" (seed: u64) {
+  set_time_limit(120s)
+  var rng = random.new(seed)
+  var plan = plan_file.parse(random_plan(edit rng))
+
+  // There are few times, so moves and switches often tie.
+  for edit site in plan.sites { site.move_at = Seconds(hour * rng.below(4)) }
+  var agreed = List<Record>(), possible = List<Record>()
+  for id, record in plan.names.records {
+    switch_at =
+      Seconds(if record.kind is :address { hour * rng.below(5) + rng.below(2) } else { 0 })
+    sites = plan.sites.filter(site => records_used(plan, site).has(id))
+    can_be_kept = sites.all(site => site.move_at < switch_at)
+    agreed.push(Record { ..record, switch_at })
+    possible.push(Record { ..record, switch_at: if can_be_kept { switch_at } else { 0 } })
+  }
+
+  for hours in 0..5 {
+    limit = Time(hour * hours + rng.below(2) * rng.below(hour))
+    blame = delay_in(Plan { ..plan, names: Names { records: agreed } }, limit)
+    expect blame == delay_in(Plan { ..plan, names: Names { records: possible } }, limit)
+
+    blamed = possible.first_where(record => record.name == blame.record) else panic("it's declared")
+    expect (blame.reasons == ["Its switch is planned for {time_text(blamed.switch_at)}."])
+      == (limit < blamed.switch_at)
+  }
 }
