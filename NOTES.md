@@ -4,9 +4,6 @@
 - **When has a site "moved in time" for a `switch=`?** Rule 13 takes it to mean that the coordinator has
   heard of the move by then. A timeline shows the site on the new machine up to a `delay` before that.
   So a site that gets there in the last `delay` can still miss the switch, and you're told that it did.
-- **Should such an address be blamed for its site's move even before TIME?** As the ticket says, a run
-  that stops before TIME ranks it by TIME and says that its switch is planned for then, even if its
-  site's `move=` is later. Only from TIME on does it rank by that move, and name the site.
 
 ## Rules that must always hold
 1. No visitor finds the old machine gone. It forwards until every old answer that could have been

@@ -38,7 +38,8 @@ with its customer, give it a `switch=`:
 The coordinator orders the switch at its first once-a-minute turn from then on, or once it's back if
 it's down or cut off. Each server then takes its `lag` to publish it. The lifetime is still shortened at
 the start. If a run stops before that time, the switch isn't overdue, and if it's blamed, the reason is
-`Its switch is planned for day 2 03:00:00.`
+`Its switch is planned for day 2 03:00:00.` But if any of its sites has a `move=` at or after that time,
+the address is ranked and explained as if it had no `switch=`.
 
 **The switch still waits for every site that uses the address,** or people would be sent to a machine
 that doesn't have their site. So plan each `move=` early enough for its copy to end first, and for the

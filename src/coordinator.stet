@@ -332,7 +332,7 @@ pub fn Coordinator.delaying(self, outlooks: [Outlook], now: Time) -> Outlook? {
 
   outlooks.max_by(outlook => match outlook {
     :ends_with(answer) => (0, answer.expires())
-    :unconfirmed(record) if @plan.names.records[record].awaits_switch_time(now) =>
+    :unconfirmed(record) if @is_switch_planned(record, now) =>
       (1, @plan.names.records[record].switch_at)
     :unconfirmed(record) => if @last_to_move(record) is some(site) {
       (1, @plan.sites[site].move_at)
@@ -340,6 +340,14 @@ pub fn Coordinator.delaying(self, outlooks: [Outlook], now: Time) -> Outlook? {
       (2, 0)
     }
   })
+}
+
+// Whether the record's `switch=` is still to come, and each of its sites is planned to move before
+// then. If one isn't, the switch waits for that site, and its own time explains nothing.
+pub fn Coordinator.is_switch_planned(self, id: RecordId, now: Time) -> Bool {
+  record = @plan.names.records[id]
+  record.awaits_switch_time(now)
+    and @sites_behind[id].all(site => @plan.sites[site].move_at < record.switch_at)
 }
 
 // Of the sites that keep this record from being switched, returns the one that's planned last.

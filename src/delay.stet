@@ -26,7 +26,7 @@ fn why_unconfirmed(run: Simulation, id: RecordId, end: Time) -> Text {
   coordinator = run.coordinator
   plan = coordinator.plan
   record = plan.names.records[id]
-  if record.awaits_switch_time(end) {
+  if coordinator.is_switch_planned(id, end) {
     return "Its switch is planned for {time_text(record.switch_at)}."
   }
 
