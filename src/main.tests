@@ -211,6 +211,7 @@ test "a name may be used only through aliases, and a name server may be idle" wi
           At day 0 02:17:00, ns could give the old address for shop.ie, to keep for 5m.
         Forwarding can safely stop at day 0 02:22:01.
         The old machine shut down at day 0 02:23:00.
+          The new machine is down or cut off.
 
         """,
     }
@@ -1090,6 +1091,41 @@ test "a switch that can't be kept is put down to the site's move" with scenarios
           It can't be switched until shop has moved, which is planned for day 20 00:00:00.
         Forwarding has no safe end yet.
         The old machine has not shut down by day 1 00:00:00.
+
+        """,
+    }
+  })
+}
+
+test "a shutdown says that the new machine is dead, also with --by" with scenarios {
+  scenarios.run(main, autostart: false, () => {
+    plan_text = """
+      name-server ns
+      address a.ie lifetime=1h on=ns
+      site a web=a.ie move=0s
+      crash new-machine at=30m
+      """
+
+    expect run_plan(quiet + plan_text, "--by 1d") == CommandResult {
+      stdout: """
+        To be off by day 1 00:00:00, late arrivals have to end by day 0 23:59:00.
+
+        Records that run past that:
+          none
+
+        Latest moves, with nothing lost and no outage:
+          a: move=23h41m
+        The earliest end to plan for is day 0 01:02:01.
+
+        Network: 23 sent, 0 lost, 0 repeated.
+        Visits: 0 made, 0 pages received.
+        Mail: 0 written, 0 accepted, 0 delivered once on the new machine, 0 still on the old one.
+
+        Record delaying shutdown: a.ie
+          At day 0 00:01:00, ns could give the old address for a.ie, to keep for its unshortened 1h.
+        Forwarding can safely stop at day 0 01:01:01.
+        The old machine shut down at day 0 01:02:00.
+          The new machine is down or cut off.
 
         """,
     }
