@@ -371,7 +371,8 @@ const quick_move = """
 
   """
 
-test "an unfinished run ends with just the nodes that are out when it stops" (seed: u64) {
+// After a shutdown, only the new machine is still needed.
+test "a run ends with just the nodes that are needed and out when it stops" (seed: u64) {
   var rng = random.new(seed)
   var plan_text = Text(quick_move), spans = List<(Text, Int, Int)>()
 
@@ -387,12 +388,13 @@ test "an unfinished run ends with just the nodes that are out when it stops" (se
 
   for step in 0..12 {
     for limit in [50 * step, 50 * step + 49] {
-      report = printed(plan_text, limit)
-      is_unfinished = report.contains("has not shut down")
+      var run = Simulation(plan_file.parse(plan_text), 1)
+      run.run(limit)
+      report = text(run, Audit.of(run), limit)
+      end = run.shut_down_at else limit
       expected = outage_lines
-        .filter(((node, _)) => {
-          is_unfinished and spans.any(((out, from, to)) => out == node and from <= limit < to)
-        })
+        .filter(((node, _)) => run.shut_down_at is none or node == "new-machine")
+        .filter(((node, _)) => spans.any(((out, from, to)) => out == node and from <= end < to))
         .map(((_, line)) => line)
 
       lines = report.lines().map(line => Text(line))
