@@ -28,6 +28,10 @@ came too late.
 If the old machine hasn't shut down, the last lines say which of the old machine, the new machine and
 the coordinator are down or cut off when the run stops, in that order.
 
+If it has shut down, the last lines tell of any trouble that's left behind:
+
+- **The new machine is down or cut off** at the second of the shutdown.
+
 ## Switching at an agreed time
 
 An address is usually switched once its sites have moved. To hold it until a time that you've agreed

@@ -96,17 +96,32 @@ fn verdict(run: Simulation, outlooks: [Outlook], end: Time) -> Text {
   for reason in cause.reasons { out.add("  {reason}\n") }
   for line in forwarding(safe, "") { out.add("{line}\n") }
   if run.shut_down_at is not none {
-    return "{out}The old machine shut down at {time_text(end)}.\n"
+    out.add("The old machine shut down at {time_text(end)}.\n")
+    for line in left_behind(run, end) { out.add("  {line}\n") }
+  } else {
+    out.add("The old machine has not shut down by {time_text(end)}.\n")
+    for line in waiting_for(run, safe, end) { out.add("  {line}\n") }
   }
 
-  out.add("The old machine has not shut down by {time_text(end)}.\n")
-  for line in waiting_for(run, safe, end) { out.add("  {line}\n") }
   out
 }
 
 const old_machine_is_out = "It's down or cut off, so no order can reach it."
 const new_machine_is_out = "The new machine is down or cut off."
 const coordinator_is_out = "The coordinator is down or cut off."
+
+// The lines that end the report of a run in which the old machine shut down, at `off_at`.
+fn left_behind(run: Simulation, off_at: Time) -> List<Text> {
+  // It tells of the new machine just if it's down or cut off at that second.
+  claim result.has(new_machine_is_out) == run.coordinator.plan.is_out(:new_machine, off_at)
+
+  plan = run.coordinator.plan
+  var lines = List<Text>()
+
+  // The run's own outages stand at its last event, which may be after the shutdown.
+  if not outages.as_of(plan, off_at).is_connected(:new_machine) { lines.push(new_machine_is_out) }
+  lines
+}
 
 // The lines that end the report of a run in which the old machine hasn't shut down.
 fn waiting_for(run: Simulation, safe: SafeTime, end: Time) -> List<Text> {
