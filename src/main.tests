@@ -393,8 +393,10 @@ test "a shutdown after --by exits with 4, and one at that very time is in time" 
 test "--by doesn't change the run, even if it's missed" with scenarios {
   scenarios.run(main, autostart: false, () => {
     lossy = shop.replace("delay=0s", "lose=30%")
-    expect run_plan(lossy, "--by {each("5m", "1d")}").stdout.cut_text("Network:").1
-      == run_plan(lossy).stdout.cut_text("Network:").1
+    off = "The old machine shut down at day 0 00:15:02.\n"
+    (by, late) = each(("5m", "  That's 10m2s late.\n"), ("1d", ""))
+    expect run_plan(lossy, "--by {by}").stdout.cut_text("Network:").1
+      == run_plan(lossy).stdout.replace(off, off + late).cut_text("Network:").1
   })
 }
 
@@ -496,6 +498,7 @@ test "a shared address holds a site to other sites' names, and the tightest site
           At day 2 00:17:00, registrar could give the old address for ferries.ie, to keep for 1h.
         Forwarding can safely stop at day 2 01:17:01.
         The old machine shut down at day 2 01:18:00.
+          That's 1h18m late.
 
         """,
     }
@@ -542,6 +545,7 @@ test "sites that can't make it come first, with the name to blame" with scenario
           At day 0 00:01:00, ns could give the old address for gaa.ie, to keep for its unshortened 7d.
         Forwarding can safely stop at day 7 00:01:01.
         The old machine shut down at day 7 00:02:00.
+          That's 5d2m late.
 
         """,
     }
@@ -970,6 +974,7 @@ test "a switch that's too late for the cutoff leaves its site no move" with scen
           At day 3 02:01:00, ns could give the old address for shop.ie, to keep for 5m.
         Forwarding can safely stop at day 3 02:06:01.
         The old machine shut down at day 3 02:07:00.
+          That's 2h7m late.
 
         """,
     }
@@ -1126,6 +1131,49 @@ test "a shutdown says that the new machine is dead, also with --by" with scenari
         Forwarding can safely stop at day 0 01:01:01.
         The old machine shut down at day 0 01:02:00.
           The new machine is down or cut off.
+
+        """,
+    }
+  })
+}
+
+test "a missed deadline says how late it was, and lists the outages up to the shutdown"
+    with scenarios {
+  scenarios.run(main, autostart: false, () => {
+    plan_text = """
+      name-server ns
+      address a.ie lifetime=1h on=ns
+      site a web=a.ie mail=a.ie move=1h
+      crash coordinator at=1h17m for=9d
+      crash old-machine at=20d
+      cut ns at=30m for=1m
+      cut new-machine at=9d for=1h17m
+      """
+
+    expect run_plan(quiet + plan_text, "--by 5d") == CommandResult {
+      exit_code: 4,
+      stdout: """
+        To be off by day 5 00:00:00, late arrivals have to end by day 4 23:59:00.
+
+        Records that run past that:
+          none
+
+        Latest moves, with nothing lost and no outage:
+          a: move=4d23h41m
+        The earliest end to plan for is day 0 01:02:01.
+
+        Network: 23 sent, 0 lost, 0 repeated.
+        Visits: 0 made, 0 pages received.
+        Mail: 0 written, 0 accepted, 0 delivered once on the new machine, 0 still on the old one.
+
+        Record delaying shutdown: a.ie
+          At day 0 01:12:00, ns could give the old address for a.ie, to keep for 5m.
+        Forwarding can safely stop at day 0 01:17:01.
+        The old machine shut down at day 9 01:17:00.
+          That's 4d1h17m late.
+          day 0 00:30:00  ns is cut off, for 1m
+          day 0 01:17:00  the coordinator crashes, for 9d
+          day 9 00:00:00  the new machine is cut off, for 1h17m
 
         """,
     }
