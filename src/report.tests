@@ -8,7 +8,7 @@ import ./random_moves {
   LastUses, faultless_plan, lasting_fault, latest, mail_fault, nodes, random_faults, random_plan,
   records_used, run_with_model,
 }
-import ./times { Seconds, day, hour }
+import ./times { Seconds, day, hour, length_text }
 
 // Each site is held up by a different name, and `spare`, which none uses, outlasts them all. Every
 // lifetime is shortened at 00:01:00, and the three sites' addresses are switched within the hour.
@@ -497,4 +497,57 @@ test "with no loss or outage, no switch is missed if its sites have moved in tim
   var run = Simulation(plan, seed)
   run.run(30 * day)
   expect run.shut_down_at is not none and missed_lines(run, 30 * day) == []
+}
+
+// The lines that follow the one about the shutdown.
+fn after_shutdown(report: Str) -> List<Text> {
+  rest = report.cut_text("The old machine shut down at").1 else panic("it has shut down")
+  rest.lines()[1..].map(line => Text(line))
+}
+
+const node_names: List<(Text, Text)> = [
+  ("ns", "ns"),
+  ("idle", "idle"),
+  ("coordinator", "the coordinator"),
+  ("old-machine", "the old machine"),
+  ("new-machine", "the new machine"),
+]
+
+test "just a late shutdown says how late it was, and lists each outage up to then" (seed: u64) {
+  var rng = random.new(seed)
+  var plan_text = "{quick_move}name-server idle\n", drawn = List<(Time, Text)>()
+
+  // There are few times, so outages often tie, or begin at the very second of the shutdown.
+  for _ in 0..rng.below(10) {
+    (node, name) = node_names[rng.below(node_names.size)]
+    (fault, verb) = if rng.chance(0.5) { ("crash", "crashes") } else { ("cut", "is cut off") }
+    at = Time(60 * rng.below(10) + rng.below(2))
+    is_for_good = node == "idle" and rng.chance(0.5)
+    length = length_text(Time(45 * rng.below(4)))
+    plan_text.add("{fault} {node} at={at}s{if is_for_good { "" } else { " for={length}" }}\n")
+    drawn.push((at, "{name} {verb}, for {if is_for_good { "good" } else { length }}"))
+  }
+
+  plan = plan_file.parse(plan_text)
+  var run = Simulation(plan, seed)
+  run.run(day)
+  off_at = run.shut_down_at else panic("only an idle server is lost for good")
+  var listed = List<Text>()
+  for second in 0..=off_at {
+    for (at, words) in drawn {
+      if at == second { listed.push("  {time_text(at)}  {words}") }
+    }
+  }
+
+  usual = after_shutdown(text(run, Audit.of(run), day))
+  expect usual.all(line => line == "  The new machine is down or cut off.")
+  for late_by in [-60, -1, 0, 1, 61] {
+    report = text(run, Audit.of(run), day, Deadline.of(plan, Time(off_at - late_by)))
+    expect after_shutdown(report)
+      == if late_by > 0 {
+        ["  That's {length_text(Time(late_by))} late."] + listed + usual
+      } else {
+        usual
+      }
+  }
 }
