@@ -23,7 +23,7 @@
 12. An address with `switch=` is never switched before that time, whatever is lost, repeated or down.
 13. I'm told of every missed switch, and of no other. None is missed if its sites have moved in time,
     with no loss or outage.
-14. After a shutdown, I'm told if the new machine is out, and only then.
+14. After a shutdown, I'm told if it was late and if the new machine is out, and only then.
 
 ## Other rules
 - There are two kinds of alias, and only a flat alias's lifetimes add up. Visitors follow an `alias`

@@ -28,8 +28,10 @@ came too late.
 If the old machine hasn't shut down, the last lines say which of the old machine, the new machine and
 the coordinator are down or cut off when the run stops, in that order.
 
-If it has shut down, the last lines tell of any trouble that's left behind:
+If it has shut down, the last lines tell of any trouble that's left behind, in this order:
 
+- **It was later than `--by`,** as in `That's 4d1h17m1s late.` Every outage that began at or before the
+  shutdown follows, earliest first. The report doesn't guess which was to blame.
 - **The new machine is down or cut off** at the second of the shutdown.
 
 ## Switching at an agreed time

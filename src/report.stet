@@ -12,7 +12,7 @@ import ./outages
 import ./safe_time { SafeTime }
 import ./simulation { Simulation }
 import ./timeline
-import ./times { Time, time_text }
+import ./times { Time, length_text, time_text }
 
 // `limit` is the time that the run was allowed.
 pub fn text(run: Simulation, audit: Audit, limit: Time, due: Deadline? = none) -> Text {
@@ -23,7 +23,7 @@ pub fn text(run: Simulation, audit: Audit, limit: Time, due: Deadline? = none) -
     none => timelines(run, outlooks, end)
   }
 
-  opening + totals(run, audit, end) + "\n" + verdict(run, outlooks, end)
+  opening + totals(run, audit, end) + "\n" + verdict(run, outlooks, end, due)
 }
 
 fn timelines(run: Simulation, outlooks: [Outlook], end: Time) -> Text {
@@ -32,9 +32,7 @@ fn timelines(run: Simulation, outlooks: [Outlook], end: Time) -> Text {
   var out = ""
   for id, site in run.coordinator.plan.sites {
     out.add("{site.name}\n")
-    for event in timeline.events(run, id, outlooks, end) {
-      out.add("  {time_text(event.at)}  {event.text}\n")
-    }
+    for event in timeline.events(run, id, outlooks, end) { out.add("  {event.line()}\n") }
 
     safe = safe_time.of_site(run.coordinator, run.old_machine, id, outlooks, end)
     blamed = delay.explain(run, safe.last, outlooks, end).record
@@ -87,7 +85,7 @@ fn missed_switch(run: Simulation, id: RecordId) -> Text {
   "{agreed}, and confirmed at {time_text(last)}."
 }
 
-fn verdict(run: Simulation, outlooks: [Outlook], end: Time) -> Text {
+fn verdict(run: Simulation, outlooks: [Outlook], end: Time, due: Deadline?) -> Text {
   proved require run.coordinator.ledger.has_outlooks(run.coordinator.plan.names, outlooks)
 
   safe = safe_time.of_machine(run.coordinator, run.old_machine, outlooks, end)
@@ -97,7 +95,7 @@ fn verdict(run: Simulation, outlooks: [Outlook], end: Time) -> Text {
   for line in forwarding(safe, "") { out.add("{line}\n") }
   if run.shut_down_at is not none {
     out.add("The old machine shut down at {time_text(end)}.\n")
-    for line in left_behind(run, end) { out.add("  {line}\n") }
+    for line in left_behind(run, end, due) { out.add("  {line}\n") }
   } else {
     out.add("The old machine has not shut down by {time_text(end)}.\n")
     for line in waiting_for(run, safe, end) { out.add("  {line}\n") }
@@ -111,12 +109,16 @@ const new_machine_is_out = "The new machine is down or cut off."
 const coordinator_is_out = "The coordinator is down or cut off."
 
 // The lines that end the report of a run in which the old machine shut down, at `off_at`.
-fn left_behind(run: Simulation, off_at: Time) -> List<Text> {
+fn left_behind(run: Simulation, off_at: Time, due: Deadline?) -> List<Text> {
   // It tells of the new machine just if it's down or cut off at that second.
   claim result.has(new_machine_is_out) == run.coordinator.plan.is_out(:new_machine, off_at)
 
   plan = run.coordinator.plan
   var lines = List<Text>()
+  if due is some(by) and off_at > by.off_by {
+    lines.push("That's {length_text(off_at - by.off_by)} late.")
+    for outage in timeline.all_outages(plan, off_at) { lines.push(outage.line()) }
+  }
 
   // The run's own outages stand at its last event, which may be after the shutdown.
   if not outages.as_of(plan, off_at).is_connected(:new_machine) { lines.push(new_machine_is_out) }

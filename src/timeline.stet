@@ -3,11 +3,13 @@
 import ./ledger { Outlook }
 import ./messages { Node, SiteId }
 import ./names { RecordId }
-import ./plan { Plan }
+import ./plan { Outage, Plan }
 import ./simulation { Simulation }
-import ./times { Time, length_text }
+import ./times { Time, length_text, time_text }
 
 pub data Event { at: Time, text: Text }
+
+pub fn Event.line(self) -> Text { "{time_text(@at)}  {@text}" }
 
 // Returns what has happened by `end`, and what's known to follow, in order.
 pub fn events(run: Simulation, site: SiteId, outlooks: [Outlook], end: Time) -> List<Event> {
@@ -72,11 +74,21 @@ fn outage_events(plan: Plan, records: [RecordId], end: Time) -> List<Event> {
   servers = Set.of(records.flat_map(id => plan.names.records[id].servers))
   plan.outages
     .filter(outage => outage.at <= end and (outage.node is not :name_server(id) or servers.has(id)))
-    .map(outage => {
-      verb = if outage.fault is :crash { "crashes" } else { "is cut off" }
-      length = if outage.length is some(seconds) { length_text(seconds) } else { "good" }
-      Event { at: outage.at, text: "{node_name(plan, outage.node)} {verb}, for {length}" }
-    })
+    .map(outage => outage_event(plan, outage))
+}
+
+// Returns the outages of all the nodes that began by `end`, in order. Ties keep the plan's order.
+pub fn all_outages(plan: Plan, end: Time) -> List<Event> {
+  plan.outages
+    .filter(outage => outage.at <= end)
+    .map(outage => outage_event(plan, outage))
+    .sorted_by(event => event.at)
+}
+
+fn outage_event(plan: Plan, outage: Outage) -> Event {
+  verb = if outage.fault is :crash { "crashes" } else { "is cut off" }
+  length = if outage.length is some(seconds) { length_text(seconds) } else { "good" }
+  Event { at: outage.at, text: "{node_name(plan, outage.node)} {verb}, for {length}" }
 }
 
 fn node_name(plan: Plan, node: Node) -> Str {
