@@ -1179,3 +1179,81 @@ test "a missed deadline says how late it was, and lists the outages up to the sh
     }
   })
 }
+
+test "a shutdown says how many messages are still with their senders" with scenarios {
+  scenarios.run(main, autostart: false, () => {
+    plan_text = """
+      name-server ns
+      address a.ie lifetime=1h on=ns
+      site a web=a.ie mail=a.ie move=1h
+      crash old-machine at=0s for=3d
+      """
+
+    expect run_plan(plan_text) == CommandResult {
+      stdout: """
+        a
+          day 0 00:00:00  the old machine crashes, for 3d
+          day 0 00:01:05  ns confirms that a.ie is shortened from 1h to 5m
+          day 3 00:00:01  copying begins
+          day 3 00:11:07  the site is on the new machine, and forwarding begins
+          day 3 00:11:33  the latest arrival to be forwarded (1 visit and 0 messages in all)
+          day 3 00:13:02  ns confirms that a.ie is switched
+          day 3 00:18:02  the last old answer for a.ie expires
+          Forwarding can safely stop at day 3 00:18:08, because of a.ie.
+
+        Network: 5371 sent, 0 lost, 0 repeated.
+        Visits: 453 made, 5 pages received.
+        Mail: 71 written, 1 accepted, 1 delivered once on the new machine, 0 still on the old one.
+
+        Record delaying shutdown: a.ie
+          At day 3 00:13:02, ns could give the old address for a.ie, to keep for 5m.
+        Forwarding can safely stop at day 3 00:18:08.
+        The old machine shut down at day 3 00:19:01.
+          Messages still with their senders: 70.
+
+        """,
+    }
+  })
+}
+
+test "lateness comes first, then the senders' mail, then the new machine" with scenarios {
+  scenarios.run(main, autostart: false, () => {
+    plan_text = """
+      name-server ns
+      address a.ie lifetime=1h on=ns switch=1d
+      site a web=a.ie mail=a.ie move=1h
+      crash old-machine at=0s for=3d
+      cut new-machine at=3d15m
+      """
+
+    expect run_plan(plan_text, "--by 2d") == CommandResult {
+      exit_code: 4,
+      stdout: """
+        To be off by day 2 00:00:00, late arrivals have to end by day 1 23:58:45.
+
+        Records that run past that:
+          a.ie: until day 3 00:18:08
+
+        Latest moves, with nothing lost and no outage:
+          a: move=1d23h40m
+        The earliest end to plan for is day 1 00:07:26.
+
+        Network: 5370 sent, 0 lost, 0 repeated.
+        Visits: 453 made, 4 pages received.
+        Mail: 71 written, 1 accepted, 1 delivered once on the new machine, 0 still on the old one.
+        Missed switch: a.ie was agreed for day 1 00:00:00, and confirmed at day 3 00:13:02.
+
+        Record delaying shutdown: a.ie
+          At day 3 00:13:02, ns could give the old address for a.ie, to keep for 5m.
+        Forwarding can safely stop at day 3 00:18:08.
+        The old machine shut down at day 3 00:19:01.
+          That's 1d19m1s late.
+          day 0 00:00:00  the old machine crashes, for 3d
+          day 3 00:15:00  the new machine is cut off, for good
+          Messages still with their senders: 70.
+          The new machine is down or cut off.
+
+        """,
+    }
+  })
+}
