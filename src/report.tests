@@ -551,3 +551,28 @@ test "just a late shutdown says how late it was, and lists each outage up to the
       }
   }
 }
+
+test "through any faults, each message is in a new mailbox or is counted after the shutdown" (
+  seed: u64,
+) {
+  set_time_limit(120s)
+  var rng = random.new(seed)
+  faults = if rng.chance(0.2) { "" } else { random_faults(edit rng) + mail_fault(edit rng) }
+  plan = plan_file.parse(random_plan(edit rng) + faults)
+  var run = Simulation(plan, seed)
+
+  run.run(rng.below(10_000))
+  if run.shut_down_at is none {
+    expect not text(run, Audit.of(run), run.now).contains("senders")
+  }
+
+  run.run(30 * day)
+  var missing = Set.of(List.filled_by(run.outside.written, id => Size(id)))
+  for site in 0..plan.sites.size { missing.remove_all(Set.of(run.new_machine.mailbox(site))) }
+  told = after_shutdown(text(run, Audit.of(run), 30 * day)).filter(line => line.contains("senders"))
+  if missing.is_empty() {
+    expect told == []
+  } else {
+    expect told == ["  Messages still with their senders: {missing.size}."]
+  }
+}
