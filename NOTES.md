@@ -23,7 +23,8 @@
 12. An address with `switch=` is never switched before that time, whatever is lost, repeated or down.
 13. I'm told of every missed switch, and of no other. None is missed if its sites have moved in time,
     with no loss or outage.
-14. After a shutdown, I'm told if it was late and if the new machine is out, and only then.
+14. After a shutdown, I'm told if it was late, if mail is still with senders, and if the new machine is
+    out, and only then.
 
 ## Other rules
 - There are two kinds of alias, and only a flat alias's lifetimes add up. Visitors follow an `alias`
@@ -69,4 +70,5 @@
   try again after 5 minutes, and then at doubling intervals. Visitors try once, so a lost message or
   an outage can cost a page. A visit or a page counts once, however often the network repeats it.
 - Lookups take no time, and go through twelve providers' caches, which are all full at the start.
-- Traffic stops at the shutdown, so mail that no machine has accepted by then stays with its sender.
+- Traffic stops at the shutdown, and what's on the network still lands. Mail that no machine has
+  accepted after that stays with its sender, and is what the last lines count.

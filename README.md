@@ -32,6 +32,9 @@ If it has shut down, the last lines tell of any trouble that's left behind, in t
 
 - **It was later than `--by`,** as in `That's 4d1h17m1s late.` Every outage that began at or before the
   shutdown follows, earliest first. The report doesn't guess which was to blame.
+- **Messages are still with their senders,** since more were written than accepted. Senders here keep
+  trying for as long as the run lasts, but **real senders give up after a few days.** So a long outage
+  can cost mail, even in a run that ends with all of it accepted.
 - **The new machine is down or cut off** at the second of the shutdown.
 
 ## Switching at an agreed time

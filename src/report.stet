@@ -23,7 +23,7 @@ pub fn text(run: Simulation, audit: Audit, limit: Time, due: Deadline? = none) -
     none => timelines(run, outlooks, end)
   }
 
-  opening + totals(run, audit, end) + "\n" + verdict(run, outlooks, end, due)
+  opening + totals(run, audit, end) + "\n" + verdict(run, audit, outlooks, end, due)
 }
 
 fn timelines(run: Simulation, outlooks: [Outlook], end: Time) -> Text {
@@ -85,7 +85,7 @@ fn missed_switch(run: Simulation, id: RecordId) -> Text {
   "{agreed}, and confirmed at {time_text(last)}."
 }
 
-fn verdict(run: Simulation, outlooks: [Outlook], end: Time, due: Deadline?) -> Text {
+fn verdict(run: Simulation, audit: Audit, outlooks: [Outlook], end: Time, due: Deadline?) -> Text {
   proved require run.coordinator.ledger.has_outlooks(run.coordinator.plan.names, outlooks)
 
   safe = safe_time.of_machine(run.coordinator, run.old_machine, outlooks, end)
@@ -95,7 +95,7 @@ fn verdict(run: Simulation, outlooks: [Outlook], end: Time, due: Deadline?) -> T
   for line in forwarding(safe, "") { out.add("{line}\n") }
   if run.shut_down_at is not none {
     out.add("The old machine shut down at {time_text(end)}.\n")
-    for line in left_behind(run, end, due) { out.add("  {line}\n") }
+    for line in left_behind(run, audit, end, due) { out.add("  {line}\n") }
   } else {
     out.add("The old machine has not shut down by {time_text(end)}.\n")
     for line in waiting_for(run, safe, end) { out.add("  {line}\n") }
@@ -109,7 +109,7 @@ const new_machine_is_out = "The new machine is down or cut off."
 const coordinator_is_out = "The coordinator is down or cut off."
 
 // The lines that end the report of a run in which the old machine shut down, at `off_at`.
-fn left_behind(run: Simulation, off_at: Time, due: Deadline?) -> List<Text> {
+fn left_behind(run: Simulation, audit: Audit, off_at: Time, due: Deadline?) -> List<Text> {
   // It tells of the new machine just if it's down or cut off at that second.
   claim result.has(new_machine_is_out) == run.coordinator.plan.is_out(:new_machine, off_at)
 
@@ -118,6 +118,11 @@ fn left_behind(run: Simulation, off_at: Time, due: Deadline?) -> List<Text> {
   if due is some(by) and off_at > by.off_by {
     lines.push("That's {length_text(off_at - by.off_by)} late.")
     for outage in timeline.all_outages(plan, off_at) { lines.push(outage.line()) }
+  }
+
+  with_senders = run.outside.written - audit.accepted
+  if with_senders > 0 {
+    lines.push("Messages still with their senders: {with_senders}.")
   }
 
   // The run's own outages stand at its last event, which may be after the shutdown.

@@ -324,10 +324,11 @@ test "forwarding isn't safe to stop until the mail that was accepted has been pa
   passed_on = 2 * day + 25 * times.minute
   expect forwarding_lines(printed(held_mail, 3 * day)).map(line => printed_time(line))
     == [passed_on, passed_on]
-  expect printed(held_mail, 3 * day).lines().last_items(3) == [
+  expect printed(held_mail, 3 * day).lines().last_items(4) == [
     "Late arrivals end at day 0 01:01:01.",
     "Forwarding can safely stop at day 2 00:25:00, when the last mail was passed on.",
     "The old machine shut down at day 2 00:26:00.",
+    "  Messages still with their senders: 2862.",
   ]
 }
 
