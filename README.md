@@ -247,10 +247,10 @@ had moved, and old answers that outlive the machine.
 
 ## Speed
 
-With the default traffic, a thousand sites take about a second, or about a minute if the move is
+With the default traffic, a thousand sites take about a second, or about 25 seconds if the move is
 stuck and runs its full 30 days. A run takes longer the further off its last `move=` or `switch=` is.
-Heavy mail that can't be passed on takes longer too, since all of it is sent again each minute.
-`--until` cuts such a run short.
+A stuck move takes about twice as long for twice the time, however much mail is waiting, and a year
+for a hundred sites takes about 20 seconds. `--until` cuts such a run short.
 
 `--by` adds a few milliseconds for a thousand sites. The latest moves take one pass over the names for
 each different copy time. A stuck move runs until TIME, if that's later than its usual limit.

@@ -1,5 +1,6 @@
 // The nodes, and what they send each other. The network may lose, repeat and reorder any of it.
 
+import ./bundle { Bundle }
 import ./names { RecordId, ServerId, Stage }
 
 pub type SiteId = Size   // A position in the plan's list of sites.
@@ -21,7 +22,7 @@ pub type Message =
   | move(SiteId)  // To the old machine: hand this site over.
   | moved(SiteId)  // To the coordinator: the new machine has it.
   | shut_down  // To the old machine: nobody else can be on their way.
-  | transfer(SiteId, List<MailId>)  // To the new machine: host this site, and deliver this mail.
+  | transfer(SiteId, Bundle)  // To the new machine: host this site, and deliver this mail.
   | stored(SiteId, List<MailId>)  // To the old machine: the site and this mail are on disk.
   | visit(SiteId, VisitId)  // To a machine: show this site.
   | page(SiteId, VisitId)  // To a visitor: here it is.

@@ -62,7 +62,8 @@ pub fn NewMachine.receive(edit self, message: Message) -> List<Envelope> {
   }
 
   match message {
-    :transfer(site, mail) => {
+    :transfer(site, bundle) => {
+      mail = bundle.list()
       @sites[site].is_installed = true
       for id in mail { @sites[site].deliver(id) }
       [Envelope { to: :old_machine, message: :stored(site, mail) }]

@@ -1,6 +1,7 @@
 // The machine that's being given up. It serves each site until the new machine has it, and forwards
 // late arrivals after that.
 
+import ./bundle { Bundle }
 import ./messages { Envelope, MailId, Message, SiteId }
 import ./times { Seconds, Time }
 
@@ -15,7 +16,15 @@ type Site {
   copy_time: Seconds,
   phase: Phase = :serving,
   held: Set<MailId> = Set(),
+  bundled: Bundle? = none,  // `held` as a transfer carries it, kept to send again.
   passed_on_at: Time = 0,
+}
+  claim if @bundled is some(bundle) {
+    every id: MailId { bundle.has(id) == @held.has(id) }
+  }
+
+fn Site.hold(edit self, id: MailId) {
+  if @held.add(id) and edit @bundled is some(bundle) { bundle.add(id) }
 }
 
 fn Site.is_handed_over(self) -> Bool { @phase is :forwarding and @held.is_empty() }
@@ -25,6 +34,14 @@ fn Site.let_go(edit self, mail: [MailId], now: Time) {
 
   if mail.any(id => @held.has(id)) { @passed_on_at = now }
   for id in mail { @held.swap_remove(id) }
+  @bundled = none
+}
+
+// Returns all of its mail, which is only gone through again once some has been let go.
+fn Site.bundle(edit self) -> Bundle {
+  bundle = @bundled else Bundle.of(@held.keys())
+  @bundled = bundle
+  bundle
 }
 
 pub type OldMachine { sites: List<Site>, pub readonly is_off: Bool = false }
@@ -53,10 +70,25 @@ pub spec fn OldMachine.forwards(self, site: SiteId) -> Bool {
   site < @sites.size and @sites[site].phase is :forwarding
 }
 
+// It's as off as the other, forwards the same sites, and has held and passed on the same mail.
+pub spec fn OldMachine.has_same_disk(self, other: OldMachine) -> Bool {
+  @is_off == other.is_off
+    and @sites.size == other.sites.size
+    and (every site in 0..@sites.size {
+      @sites[site].passed_on_at == other.sites[site].passed_on_at
+    })
+    and every site: SiteId {
+      @forwards(site) == other.forwards(site)
+        and every id: MailId { @holds(site, id) == other.holds(site, id) }
+    }
+}
+
 pub spec fn OldMachine.passes_on_own_mail(self, sent: [Envelope]) -> Bool {
   every envelope in sent {
     match envelope.message {
-      :transfer(site, mail) => every id in mail { @holds(site, id) }
+      :transfer(site, mail) => every id: MailId {
+        if mail.has(id) { @holds(site, id) }
+      }
       :mail(_, _) => false
       else => true
     }
@@ -112,9 +144,9 @@ pub fn OldMachine.receive(edit self, message: Message, now: Time) -> List<Envelo
     :visit(site, _) if @is_forwarding(site) => [Envelope { to: :new_machine, message }]
     :visit(site, id) => [Envelope { to: :outside, message: :page(site, id) }]
     :mail(site, id) => {
-      @sites[site].held.add(id)
+      @sites[site].hold(id)
       receipt = Envelope { to: :outside, message: :accepted(site, id) }
-      if @is_forwarding(site) { [receipt, transfer(site, [id])] } else { [receipt] }
+      if @is_forwarding(site) { [receipt, transfer(site, Bundle.of([id]))] } else { [receipt] }
     }
     :move(site) => match @sites[site].phase {
       :serving => {
@@ -139,19 +171,20 @@ pub fn OldMachine.receive(edit self, message: Message, now: Time) -> List<Envelo
 }
 
 // Sends whatever the new machine should have, and hasn't confirmed.
-pub fn OldMachine.tick(self, now: Time) -> List<Envelope> {
+pub fn OldMachine.tick(edit self, now: Time) -> List<Envelope> {
   claim every envelope in result { envelope.message is :transfer(_, _) }
   claim @passes_on_own_mail(result)
+  claim @has_same_disk(old self)
 
   var sent = List<Envelope>()
-  for id, site in @sites {
+  for id, edit site in @sites {
     is_due = match site.phase {
       :serving => false
       :copying(ready) => ready <= now
       :forwarding => not site.held.is_empty()
     }
 
-    if is_due { sent.push(transfer(id, site.held.keys())) }
+    if is_due { sent.push(transfer(id, site.bundle())) }
   }
 
   sent
@@ -159,19 +192,13 @@ pub fn OldMachine.tick(self, now: Time) -> List<Envelope> {
 
 // A crash loses the copies that were under way. All else is on disk.
 pub fn OldMachine.crash(edit self) {
-  claim @is_off == old @is_off
-  claim every site: SiteId {
-    @forwards(site) == (old self).forwards(site)
-      and every id: MailId { @holds(site, id) == (old self).holds(site, id) }
-  }
-
-  claim every site in 0..@sites.size { @passed_on_at(site) == (old self).passed_on_at(site) }
+  claim @has_same_disk(old self)
 
   for edit site in @sites {
     if site.phase is :copying(_) { site.phase = :serving }
   }
 }
 
-fn transfer(site: SiteId, take mail: List<MailId>) -> Envelope {
+fn transfer(site: SiteId, take mail: Bundle) -> Envelope {
   Envelope { to: :new_machine, message: :transfer(site, mail) }
 }

@@ -16,12 +16,12 @@ test "a site is served while it's copied, and its mailbox goes with it" {
   expect replies(edit machine, :move(0), 70) == []
   expect replies(edit machine, :visit(0, 0)) == [:page(0, 0)]
   expect machine.tick(109) == []
-  expect machine.tick(110) == [transfer(0, [1])]
+  expect machine.tick(110) == [transfer(0, Bundle.of([1]))]
 
   // This one just misses the copy, and follows it.
   expect replies(edit machine, :mail(0, 2)) == [:accepted(0, 2)]
   expect replies(edit machine, :stored(0, [1])) == [:moved(0)]
-  expect machine.tick(170) == [transfer(0, [2])]
+  expect machine.tick(170) == [transfer(0, Bundle.of([2]))]
   expect replies(edit machine, :move(0)) == [:moved(0)]
 }
 
@@ -32,15 +32,15 @@ test "a crash restarts the copy, and keeps the mail" {
   machine.crash()
   expect machine.tick(500) == []
   _ = machine.receive(:move(0), 500)
-  expect machine.tick(599) == [] and machine.tick(600) == [transfer(0, [1])]
+  expect machine.tick(599) == [] and machine.tick(600) == [transfer(0, Bundle.of([1]))]
 }
 
 test "late arrivals are forwarded, and mail is sent until it's confirmed" {
   var machine = forwarding_machine()
   expect machine.receive(:visit(0, 0), 0) == [Envelope { to: :new_machine, message: :visit(0, 0) }]
-  expect replies(edit machine, :mail(0, 1)) == [:accepted(0, 1), :transfer(0, [1])]
+  expect replies(edit machine, :mail(0, 1)) == [:accepted(0, 1), :transfer(0, Bundle.of([1]))]
   machine.crash()
-  expect machine.tick(60) == [transfer(0, [1])]
+  expect machine.tick(60) == [transfer(0, Bundle.of([1]))]
   expect replies(edit machine, :stored(0, [1])) == []
   expect machine.tick(120) == []
 }
@@ -59,4 +59,32 @@ test "it shuts down once its mail is passed on, and accepts no more" {
   _ = machine.receive(:stored(0, [1]), 0)
   _ = machine.receive(:shut_down, 0)
   expect machine.is_off and replies(edit machine, :mail(0, 2)) == []
+}
+
+type Mail = Int where 0 <= it <= 5
+type Step = mail(Mail) | stored(List<Mail>) | tick | crash
+
+test "each tick sends just the mail that's still unconfirmed" (steps: List<Step>) {
+  var machine = forwarding_machine(), model = List<MailId>()
+  for step in steps {
+    match step {
+      :mail(id) => {
+        _ = machine.receive(:mail(0, id), 0)
+        model.push_unique(id)
+      }
+      :stored(mail) => {
+        _ = machine.receive(:stored(0, mail.map(id => MailId(id))), 0)
+        model.retain(id => not mail.any(stored => stored == id))
+      }
+      :crash => machine.crash()
+      :tick => {
+        sent = machine.tick(0).flat_map(envelope => {
+          :transfer(0, bundle) = envelope.message else panic("a tick only sends transfers")
+          bundle.list()
+        })
+
+        expect sent.sorted() == model.sorted()
+      }
+    }
+  }
 }
