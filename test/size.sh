@@ -38,6 +38,14 @@ code=0
 [ "$(grep -c 'too late even if moved at once' out)" = 1000 ]
 grep -qx '  Its switch is planned for day 2 16:39:00.' out
 
+# A coordinator that's out for three days misses all of those times, and the deadline.
+echo 'crash coordinator at=1d23h for=3d' >> agreed.plan
+code=0
+"$PROGRAM" agreed.plan --by 4d > out || code=$?
+[ $code = 4 ]
+[ "$(grep -c '^Missed switch: mail.s[0-9]* was agreed for day 2 .*, and confirmed at' out)" = 1000 ]
+grep -qx '  day 1 23:00:00  the coordinator crashes, for 3d' out
+
 awk 'BEGIN {
   print "name-server ns\naddress n0 lifetime=1s on=ns"
   for (n = 1; n <= 20000; n++) print "flat-alias n" n " to=n" n - 1 " lifetime=1s on=ns"
