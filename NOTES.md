@@ -30,8 +30,10 @@
 - There are two kinds of alias, and only a flat alias's lifetimes add up. Visitors follow an `alias`
   themselves, so only its target's lifetime counts. The name server follows a `flat-alias`, and gives
   out the address under a fresh lifetime.
-- We never give up on a name server that hasn't confirmed. Forwarding goes on for good, and the
-  report names the server.
+- We never give up on a name server that hasn't confirmed an address's switch. Forwarding goes on for
+  good, and the report names the server.
+- A flat alias's server that confirms nothing isn't waited for. Its long lifetime counts, and it's
+  trusted to keep looking its target up.
 - Mail on an old machine that never returns counts as still on it, and not as lost. There's no safe
   time, and the run exits with 1.
 - Lifetimes are shortened at the start of the run, and aren't restored. A site moves at its planned

@@ -131,6 +131,10 @@ defaults. A name has to be declared above its first use. Times are written as `9
 A NODE is a name server, `old-machine`, `new-machine` or `coordinator`. If you don't know which kind
 an alias is, write `flat-alias`, which never stops sooner.
 
+Each of an address's servers has to confirm its switch before the old machine can stop. **A flat alias's
+server that confirms nothing isn't waited for:** its long lifetime counts, and it's trusted to keep looking
+its target up.
+
 Every name has to be *used*: some site has it in `web=` or `mail=`, or a used alias or flat alias points
 to it. Pointing to a used name doesn't count. Otherwise the plan is refused, as in
 `line 4: no site uses the name www.two.ie`, since a forgotten name could send people to the new machine
@@ -203,8 +207,9 @@ each step when it supposes is only tested, and so is being off by TIME.
   TIME that every site could make.
 
 **The proofs assume** that nodes save before they reply and keep what they saved, that nobody forges a
-message from a node, that caches obey lifetimes from the moment of issue, that the coordinator's clock
-keeps true time, and that no visitor's or sender's trip takes longer than `delay`.
+message from a node, that caches obey lifetimes from the moment of issue, that a flat alias's server keeps
+looking its target up, that the coordinator's clock keeps true time, and that no visitor's or sender's
+trip takes longer than `delay`.
 
 **They also trust your plan,** so check these by hand:
 
