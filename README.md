@@ -186,7 +186,11 @@ and src/cutover.stet, which the command doesn't run.
 - **A plan only runs if each of its names is used** (src/main.stet). That check finds the first unused
   name, and refuses no other plan (src/plan.stet, src/plan_file.stet).
 - **A node is called down or cut off just if it is** (src/report.stet, src/outages.stet), by the plan's
-  outages. That's in an unfinished run's last lines, for the two machines and the coordinator.
+  outages. That's in an unfinished run's last lines, for the two machines and the coordinator, and after a
+  shutdown, for the new machine.
+- **Every missed switch is found, and no other** (src/missed_switches.stet), in declared order, by when the
+  coordinator heard each confirmation. The time allowed is enough for a switch that's ordered within a
+  minute of its `switch=`, and keeps the pace of the forecast that's described below.
 - **Harm is never reported as success** (src/main.stet). Each run ends with an audit, which is described
   below, and exits with 3 if that finds harm. It only exits with 0 or 4 if the old machine has shut down
   with no harm found, and it's 4 just if that was after `--by`.
@@ -231,7 +235,13 @@ trip takes longer than `delay`.
   for good only holds up the addresses that it hadn't confirmed.
 - Putting the safe times into the report, and which record is named as the one to blame. Both are
   read back from the reports of random moves, and compared with the model. How a `switch=` that's
-  still to come is ranked, and the default limit of a run, are tested on examples.
+  still to come is ranked, and the default limit of a run, are tested on examples. Random plans show that a
+  `switch=` is ignored in the blame if a site's `move=` rules it out.
+- The lines about missed switches, which are read back from runs with random faults, at each server's
+  last second and the one before. With no loss or outage, random plans miss none if the coordinator has
+  heard of its sites' moves by `switch=`.
+- The lines about a late shutdown, its outages and the mail that's still with senders. They're read back
+  from runs with random outages, and the count is compared with the new mailboxes.
 - The other reasons that are given for an unfinished move, which are compared with the state of the
   nodes.
 - That the lines about outages are printed last, in order, and for the time that the run stopped.
@@ -244,6 +254,7 @@ trip takes longer than `delay`.
   random faults, and compared with the model.
 - Reading plans, the line that a mistake is put on, the timelines, the totals, and the report's wording.
 - The audit, which is shown each kind of harm.
+- That a stuck move stays quick. The built program runs a year with each node lost, under a time limit.
 
 ## What's checked on each run
 
