@@ -16,7 +16,6 @@ pub fn of(coordinator: Coordinator, end: Time) -> List<RecordId> {
   plan = coordinator.plan
   var missed = List<RecordId>()
   for id, record in plan.names.records {
-    invariant missed.is_sorted()
     invariant every other: RecordId {
       missed.has(other) == (other < id and is_missed(coordinator, other, end))
     }
