@@ -70,7 +70,7 @@ pub spec fn OldMachine.forwards(self, site: SiteId) -> Bool {
   site < @sites.size and @sites[site].phase is :forwarding
 }
 
-// It's as off as the other, forwards the same sites, and has held and passed on the same mail.
+// Both are on or both are off, and they forward the same sites, with the same mail.
 pub spec fn OldMachine.has_same_disk(self, other: OldMachine) -> Bool {
   @is_off == other.is_off
     and @sites.size == other.sites.size

@@ -303,7 +303,9 @@ test "whichever node is lost for good, each reason that's given is true of the r
   if report.contains("still has mail") { expect run.old_machine.holds_mail() }
   if report.contains("waiting for the coordinator") { expect lost == "coordinator" }
   for (node, line) in outage_lines {
-    expect report.lines().has(line) == (lost == node and not run.old_machine.is_off)
+    is_told =
+      run.shut_down_at is not some(at) or (node == "new-machine" and plan.outages[0].at <= at)
+    expect report.lines().has(line) == (lost == node and is_told)
   }
 }
 
