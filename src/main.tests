@@ -1,16 +1,24 @@
-// These tests run the real main on a simulated machine.
-import random
+// The tests in command/ run the real main through `move_sites`, with a file for each subject.
+
 import server/scenarios { CommandResult, run_command, write_file }
-import ./random_moves { random_plan, records_used }
+import ./command/common { quiet, shop, small_shop }
 
-const shop = """
-  network delay=0s
-  traffic visit-every=1s mail-every=1s
-  name-server ns lag=2m
-  address shop.example lifetime=10m short=1m on=ns
-  site shop web=shop.example mail=shop.example move=1m copy=1m
+// Runs the command on a simulated machine, with this plan and these options.
+pub fn move_sites(plan_text: Str, options: Str = "") -> CommandResult {
+  var ran = CommandResult {}
+  scenarios.run(main, autostart: false, () => {
+    write_file("plan", plan_text)
+    ran = run_command("plan {options}".trim())
+  })
 
-  """
+  ran
+}
+
+test "with no plan to read, it exits with 2" with scenarios {
+  scenarios.run(main, autostart: false, () => {
+    expect run_command(each("", "missing")).exit_code == 2
+  })
+}
 
 // Runs the command on a plan, with these options.
 fn run_plan(plan_text: Str, options: Str = "") -> CommandResult {
@@ -109,136 +117,6 @@ test "a seed repeats its run, and another gives a different one" with scenarios 
     lossy = shop.replace("delay=0s", "lose=30%")
     expect run_plan(lossy, "--seed 7") == run_plan(lossy, "--seed 7")
     expect run_plan(lossy, "--seed 7") != run_plan(lossy, "--seed 8")
-  })
-}
-
-test "a bad plan or option exits with 2" with scenarios {
-  scenarios.run(main, autostart: false, () => {
-    expect run_plan("site")
-      == CommandResult { exit_code: 2, stderr: "move-sites: plan: line 1: site needs a name\n" }
-    expect run_plan(shop, each("--until soon", "--until=-1h", "--seed x")).exit_code == 2
-    expect run_command(each("", "missing")).exit_code == 2
-  })
-}
-
-// Site two's website is left out, so the address that it shares would be switched two days early.
-const forgotten = """
-  name-server ns
-  address shared.ie lifetime=1h on=ns
-  alias www.one.ie to=shared.ie lifetime=1h on=ns
-  alias www.two.ie to=shared.ie lifetime=1h on=ns
-  address mail.two.ie lifetime=1h on=ns
-  site one web=www.one.ie move=1d
-  site two mail=mail.two.ie move=3d
-
-  """
-
-fn refusal(message: Str) -> CommandResult {
-  CommandResult { exit_code: 2, stderr: "move-sites: plan: {message}\n" }
-}
-
-test "a plan is refused for the first name that no site uses" with scenarios {
-  scenarios.run(main, autostart: false, () => {
-    expect run_plan(forgotten) == refusal("line 4: no site uses the name www.two.ie")
-
-    several = """
-      name-server ns
-
-      # The shop
-      address shop.ie lifetime=1h on=ns
-      address Spare.IE. lifetime=1h on=ns
-      flat-alias www.spare.ie to=spare.ie lifetime=1h on=ns
-      site shop web=shop.ie move=2d
-      address mail.shop.ie lifetime=1h on=ns
-      """
-
-    expect run_plan(several) == refusal("line 5: no site uses the name spare.ie")
-  })
-}
-
-test "every other mistake is reported before an unused name" with scenarios {
-  scenarios.run(main, autostart: false, () => {
-    expect run_plan("{forgotten}site") == refusal("line 8: site needs a name")
-    expect run_plan(forgotten.cut_text("site").0) == refusal("there's no site to move")
-    expect run_plan(forgotten, "--until soon") == run_plan(shop, "--until soon")
-  })
-}
-
-test "a name may be used only through aliases, and a name server may be idle" with scenarios {
-  scenarios.run(main, autostart: false, () => {
-    plan_text = """
-      network delay=0s
-      traffic visit-every=1000d mail-every=1000d
-      name-server ns
-      name-server idle
-      address host.ie lifetime=1h on=ns
-      flat-alias shop.ie to=host.ie lifetime=10m on=ns
-      alias mx.shop.ie to=shop.ie lifetime=1d on=ns
-      address club.ie lifetime=1h on=ns
-      site club web=club.ie move=2h
-      site shop mail=mx.shop.ie move=2h
-      crash new-machine at=2h15m
-      """
-
-    expect run_plan(plan_text) == CommandResult {
-      stdout: """
-        club
-          day 0 00:01:00  ns confirms that club.ie is shortened from 1h to 5m
-          day 0 02:00:00  copying begins
-          day 0 02:10:00  the site is on the new machine, and forwarding begins
-          day 0 02:12:00  ns confirms that club.ie is switched
-          day 0 02:15:00  the new machine crashes, for good
-          day 0 02:17:00  the last old answer for club.ie expires
-          Forwarding can safely stop at day 0 02:17:01, because of club.ie.
-
-        shop
-          day 0 00:01:00  ns confirms that host.ie is shortened from 1h to 5m
-          day 0 00:01:00  ns confirms that shop.ie is shortened from 10m to 5m
-          day 0 02:00:00  copying begins
-          day 0 02:10:00  the site is on the new machine, and forwarding begins
-          day 0 02:12:00  ns confirms that host.ie is switched
-          day 0 02:15:00  the new machine crashes, for good
-          day 0 02:17:00  the last old answer for host.ie expires
-          day 0 02:22:00  the last old answer for shop.ie expires
-          Forwarding can safely stop at day 0 02:22:01, because of shop.ie.
-
-        Network: 37 sent, 0 lost, 0 repeated.
-        Visits: 0 made, 0 pages received.
-        Mail: 0 written, 0 accepted, 0 delivered once on the new machine, 0 still on the old one.
-
-        Record delaying shutdown: shop.ie
-          At day 0 02:12:00, ns could give the old address for host.ie, to keep for 5m.
-          At day 0 02:17:00, ns could give the old address for shop.ie, to keep for 5m.
-        Forwarding can safely stop at day 0 02:22:01.
-        The old machine shut down at day 0 02:23:00.
-          The new machine is down or cut off.
-
-        """,
-    }
-  })
-}
-
-test "a random plan runs just when its sites use every name" (seed: u64) with scenarios {
-  var rng = random.new(seed)
-  plan_text = random_plan(edit rng)
-    .lines()
-    .map(line => if rng.chance(0.3) { "# A note.\n\n{line}" } else { Text(line) })
-    .join("\n")
-
-  // A random plan calls its names n0, n1 and so on.
-  plan = plan_file.parse(plan_text)
-  used = plan.sites.flat_map(site => records_used(plan, site)).map(id => "n{id}")
-  unused = plan.names.records.map(record => record.name).filter(name => not used.has(name))
-
-  scenarios.run(main, autostart: false, () => {
-    ran = run_plan(plan_text, "--until 0s")
-    if unused.first() is some(name) {
-      at = plan_text.lines().find_where(line => line.contains(" {name} "))
-        else panic("it's declared")
-      expect ran == refusal("line {at + 1}: no site uses the name {name}")
-    } else {
-      expect ran.exit_code == 1 and ran.stderr == ""
-    }
   })
 }
 
@@ -372,16 +250,6 @@ test "an outage counts from its first second, and not once it's over" with scena
   })
 }
 
-const quiet = "network delay=0s\ntraffic visit-every=1000d mail-every=1000d\n"
-
-// The old machine is off at 02:18:00.
-const small_shop = """
-  name-server ns
-  address shop.ie lifetime=1h on=ns
-  site shop web=shop.ie move=2h
-
-  """
-
 test "a shutdown after --by exits with 4, and one at that very time is in time" with scenarios {
   scenarios.run(main, autostart: false, () => {
     expect run_plan(quiet + small_shop, "--by 2h18m").exit_code == 0
@@ -397,29 +265,6 @@ test "--by doesn't change the run, even if it's missed" with scenarios {
     (by, late) = each(("5m", "  That's 10m2s late.\n"), ("1d", ""))
     expect run_plan(lossy, "--by {by}").stdout.cut_text("Network:").1
       == run_plan(lossy).stdout.replace(off, off + late).cut_text("Network:").1
-  })
-}
-
-test "an unreadable time is put down to its own option" with scenarios {
-  scenarios.run(main, autostart: false, () => {
-    option = each("--until", "--by")
-    expect run_plan(shop, "{option} soon") == CommandResult {
-      exit_code: 2,
-      stderr: "move-sites: {option} takes whole seconds, as in 90s or 2d6h (see --help)\n",
-    }
-  })
-}
-
-test "a --by that's unreadable, or puts the cutoff before the start, is refused" with scenarios {
-  scenarios.run(main, autostart: false, () => {
-    // The delay is 5s. The unused name is only reported once the options are right.
-    plan_text = "{small_shop}address spare.ie lifetime=1h on=ns"
-    ran = run_plan(plan_text, "--by={each("1m14s", "0s", "soon", "", "-1h", "90500ms", "25000d")}")
-    expect ran.exit_code == 2 and ran.stdout == "" and ran.stderr.contains("--by")
-
-    expect run_plan(plan_text, "--by 1m14s").stderr.contains("--by has to be at least 1m15s")
-    expect run_plan(plan_text, "--by 1m15s") == refusal("line 4: no site uses the name spare.ie")
-    expect run_plan(plan_text, "--by soon --until soon") == run_plan(shop, "--until soon")
   })
 }
 
@@ -822,19 +667,6 @@ test "a run lasts until a distant switch, which waits for the coordinator" with 
 
         """,
     }
-  })
-}
-
-test "a flat alias with switch= is a bad plan" with scenarios {
-  scenarios.run(main, autostart: false, () => {
-    plan_text = """
-      name-server ns
-      address host.ie lifetime=1d on=ns switch=2d
-      flat-alias pub.ie to=host.ie lifetime=1d on=ns switch=2d
-      site pub web=pub.ie move=1h
-      """
-
-    expect run_plan(plan_text) == refusal("line 3: flat-alias has no setting switch=")
   })
 }
 
