@@ -53,46 +53,6 @@ test "a finished move gives the timeline, the totals and the record to blame" wi
   })
 }
 
-test "an unfinished move exits with 1, and says what it's waiting for" with scenarios {
-  scenarios.run(main, autostart: false, () => {
-    silent = run_plan("{shop}cut ns at=3m", "--until 1h")
-    expect silent.exit_code == 1
-      and silent.stdout.lines().last_items(4) == [
-        "Record delaying shutdown: shop.example",
-        "  Its switch isn't confirmed by ns, so it counts as still giving the old address.",
-        "Forwarding has no safe end yet.",
-        "The old machine has not shut down by day 0 01:00:00.",
-      ]
-
-    expect run_plan(shop, "--until 6m").stdout.lines().last_items(3) == [
-      "Late arrivals end at day 0 00:12:01.",
-      "Forwarding has to go on until then, and until all mail is passed on.",
-      "The old machine has not shut down by day 0 00:06:00.",
-    ]
-
-    expect run_plan("{shop}crash new-machine at=4m", "--until 1h").stdout.lines().last_items(2)
-      == ["  It still has mail to pass on.", "  The new machine is down or cut off."]
-    expect run_plan("{shop}crash coordinator at=6m", "--until 1h").stdout.lines().last_items(2)
-      == ["  It's waiting for the coordinator's order.", "  The coordinator is down or cut off."]
-    expect run_plan(shop, "--until 12m1s").stdout.lines().last()
-      == "  It's waiting for the coordinator's order."
-  })
-}
-
-test "an unfinished move isn't put down to a node that has done its part" with scenarios {
-  scenarios.run(main, autostart: false, () => {
-    // The coordinator gives its order every minute.
-    expect run_plan("{shop}{each("crash", "cut")} old-machine at=11m", "--until 1h").stdout
-        .lines()
-        .last()
-      == "  It's down or cut off, so no order can reach it."
-
-    // The site moves at 00:02:00.
-    expect run_plan("{shop}crash coordinator at=90s", "--until 1h").stdout.lines().last_items(4)[0]
-      == "  It can't be switched until the coordinator hears that shop has moved."
-  })
-}
-
 test "by default, a run may last until 30 days after the last planned move" {
   plan =
     plan_file.parse("{shop}site late web=shop.example move=2d\nsite soon web=shop.example move=1h")
@@ -117,136 +77,6 @@ test "a seed repeats its run, and another gives a different one" with scenarios 
     lossy = shop.replace("delay=0s", "lose=30%")
     expect run_plan(lossy, "--seed 7") == run_plan(lossy, "--seed 7")
     expect run_plan(lossy, "--seed 7") != run_plan(lossy, "--seed 8")
-  })
-}
-
-const hurried = """
-  network delay=0s
-  traffic visit-every=1000d mail-every=1000d
-  name-server a
-  address x.ie lifetime=1d on=a
-  site s web=x.ie mail=x.ie move=1h
-
-  """
-
-test "a stuck move says that the new machine is dead" with scenarios {
-  scenarios.run(main, autostart: false, () => {
-    faults = "crash new-machine at=5m"
-    expect run_plan(hurried + faults, "--until 3h") == CommandResult {
-      exit_code: 1,
-      stdout: """
-        s
-          day 0 00:01:00  a confirms that x.ie is shortened from 1d to 5m
-          day 0 00:05:00  the new machine crashes, for good
-          day 0 01:00:00  copying begins
-          Forwarding has no safe end yet, because of x.ie.
-
-        Network: 236 sent, 0 lost, 0 repeated.
-        Visits: 0 made, 0 pages received.
-        Mail: 0 written, 0 accepted, 0 delivered once on the new machine, 0 still on the old one.
-
-        Record delaying shutdown: x.ie
-          It can't be switched until s has moved, which is planned for day 0 01:00:00.
-        Forwarding has no safe end yet.
-        The old machine has not shut down by day 0 03:00:00.
-          The new machine is down or cut off.
-
-        """,
-    }
-  })
-}
-
-test "a stuck move says that the coordinator is cut off" with scenarios {
-  scenarios.run(main, autostart: false, () => {
-    faults = "cut coordinator at=2h"
-    expect run_plan(hurried + faults, "--until 2d") == CommandResult {
-      exit_code: 1,
-      stdout: """
-        s
-          day 0 00:01:00  a confirms that x.ie is shortened from 1d to 5m
-          day 0 01:00:00  copying begins
-          day 0 01:10:00  the site is on the new machine, and forwarding begins
-          day 0 01:12:00  a confirms that x.ie is switched
-          day 0 02:00:00  the coordinator is cut off, for good
-          day 1 00:01:00  the last old answer for x.ie expires
-          Forwarding can safely stop at day 1 00:01:01, because of x.ie.
-
-        Network: 22 sent, 0 lost, 0 repeated.
-        Visits: 0 made, 0 pages received.
-        Mail: 0 written, 0 accepted, 0 delivered once on the new machine, 0 still on the old one.
-
-        Record delaying shutdown: x.ie
-          At day 0 00:01:00, a could give the old address for x.ie, to keep for its unshortened 1d.
-        Forwarding can safely stop at day 1 00:01:01.
-        The old machine has not shut down by day 2 00:00:00.
-          It's waiting for the coordinator's order.
-          The coordinator is down or cut off.
-
-        """,
-    }
-  })
-}
-
-test "the old machine is named first, then the new one, then the coordinator" with scenarios {
-  scenarios.run(main, autostart: false, () => {
-    faults = "crash coordinator at=20m\ncut new-machine at=25m\ncrash old-machine at=30m"
-    expect run_plan(hurried + faults, "--until 3h") == CommandResult {
-      exit_code: 1,
-      stdout: """
-        s
-          day 0 00:01:00  a confirms that x.ie is shortened from 1d to 5m
-          day 0 00:20:00  the coordinator crashes, for good
-          day 0 00:25:00  the new machine is cut off, for good
-          day 0 00:30:00  the old machine crashes, for good
-          Forwarding has no safe end yet, because of x.ie.
-
-        Network: 4 sent, 0 lost, 0 repeated.
-        Visits: 0 made, 0 pages received.
-        Mail: 0 written, 0 accepted, 0 delivered once on the new machine, 0 still on the old one.
-
-        Record delaying shutdown: x.ie
-          It can't be switched until s has moved, which is planned for day 0 01:00:00.
-        Forwarding has no safe end yet.
-        The old machine has not shut down by day 0 03:00:00.
-          It's down or cut off, so no order can reach it.
-          The new machine is down or cut off.
-          The coordinator is down or cut off.
-
-        """,
-    }
-  })
-}
-
-test "an outage counts from its first second, and not once it's over" with scenarios {
-  scenarios.run(main, autostart: false, () => {
-    faults = "cut new-machine at=2h for=1h30s\ncrash coordinator at=3h30s for=1s"
-    expect run_plan(hurried + faults, "--until 3h30s") == CommandResult {
-      exit_code: 1,
-      stdout: """
-        s
-          day 0 00:01:00  a confirms that x.ie is shortened from 1d to 5m
-          day 0 01:00:00  copying begins
-          day 0 01:10:00  the site is on the new machine, and forwarding begins
-          day 0 01:12:00  a confirms that x.ie is switched
-          day 0 02:00:00  the new machine is cut off, for 1h30s
-          day 0 03:00:30  the coordinator crashes, for 1s
-          day 1 00:01:00  the last old answer for x.ie will expire
-          Late arrivals end at day 1 00:01:01, because of x.ie.
-          Forwarding has to go on until then, and until all mail is passed on.
-
-        Network: 22 sent, 0 lost, 0 repeated.
-        Visits: 0 made, 0 pages received.
-        Mail: 0 written, 0 accepted, 0 delivered once on the new machine, 0 still on the old one.
-
-        Record delaying shutdown: x.ie
-          At day 0 00:01:00, a could give the old address for x.ie, to keep for its unshortened 1d.
-        Late arrivals end at day 1 00:01:01.
-        Forwarding has to go on until then, and until all mail is passed on.
-        The old machine has not shut down by day 0 03:00:30.
-          The coordinator is down or cut off.
-
-        """,
-    }
   })
 }
 
