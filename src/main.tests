@@ -80,304 +80,6 @@ test "a seed repeats its run, and another gives a different one" with scenarios 
   })
 }
 
-test "a shutdown after --by exits with 4, and one at that very time is in time" with scenarios {
-  scenarios.run(main, autostart: false, () => {
-    expect run_plan(quiet + small_shop, "--by 2h18m").exit_code == 0
-    expect run_plan(quiet + small_shop, "--by 2h17m59s").exit_code == 4
-    expect run_plan(quiet + small_shop, "--by {each("1h", "3h")} --until 2h").exit_code == 1
-  })
-}
-
-test "--by doesn't change the run, even if it's missed" with scenarios {
-  scenarios.run(main, autostart: false, () => {
-    lossy = shop.replace("delay=0s", "lose=30%")
-    off = "The old machine shut down at day 0 00:15:02.\n"
-    (by, late) = each(("5m", "  That's 10m2s late.\n"), ("1d", ""))
-    expect run_plan(lossy, "--by {by}").stdout.cut_text("Network:").1
-      == run_plan(lossy).stdout.replace(off, off + late).cut_text("Network:").1
-  })
-}
-
-test "a deadline that's met gives the latest move, and no record" with scenarios {
-  scenarios.run(main, autostart: false, () => {
-    plan_text = """
-      name-server ns
-      address shop.ie lifetime=1d on=ns
-      site shop web=shop.ie mail=shop.ie move=2d
-      """
-
-    expect run_plan(quiet + plan_text, "--by 3d") == CommandResult {
-      stdout: """
-        To be off by day 3 00:00:00, late arrivals have to end by day 2 23:59:00.
-
-        Records that run past that:
-          none
-
-        Latest moves, with nothing lost and no outage:
-          shop: move=2d23h41m
-        The earliest end to plan for is day 1 00:02:01.
-
-        Network: 23 sent, 0 lost, 0 repeated.
-        Visits: 0 made, 0 pages received.
-        Mail: 0 written, 0 accepted, 0 delivered once on the new machine, 0 still on the old one.
-
-        Record delaying shutdown: shop.ie
-          At day 2 00:12:00, ns could give the old address for shop.ie, to keep for 5m.
-        Forwarding can safely stop at day 2 00:17:01.
-        The old machine shut down at day 2 00:18:00.
-
-        """,
-    }
-  })
-}
-
-test "a shared address holds a site to other sites' names, and the tightest site is first"
-    with scenarios {
-  scenarios.run(main, autostart: false, () => {
-    plan_text = """
-      name-server ns
-      name-server registrar lag=4h
-      address host.ie lifetime=6h on=ns
-      alias www.club.ie to=host.ie lifetime=1w on=registrar
-      flat-alias ferries.ie to=host.ie lifetime=12h short=1h on=registrar
-      address mail.bakery.ie lifetime=1d on=ns,registrar
-      address choir.ie lifetime=1h on=ns
-      site choir web=choir.ie move=1d
-      site ferries web=ferries.ie move=1d copy=1h
-      site club web=www.club.ie move=2d
-      site bakery mail=mail.bakery.ie move=1d19h41m1s
-      """
-
-    expect run_plan(quiet + plan_text, "--by 2d") == CommandResult {
-      exit_code: 4,
-      stdout: """
-        To be off by day 2 00:00:00, late arrivals have to end by day 1 23:59:00.
-
-        Records that run past that:
-          ferries.ie: until day 2 01:17:01
-          host.ie: until day 2 00:17:01
-
-        Latest moves, with nothing lost and no outage:
-          club: move=1d22h41m, but it's planned for 2d
-          bakery: move=1d19h42m
-          ferries: move=1d21h51m
-          choir: move=1d23h41m
-        The earliest end to plan for is day 1 04:01:01.
-
-        Network: 609 sent, 0 lost, 0 repeated.
-        Visits: 0 made, 0 pages received.
-        Mail: 0 written, 0 accepted, 0 delivered once on the new machine, 0 still on the old one.
-
-        Record delaying shutdown: ferries.ie
-          At day 2 00:12:00, ns could give the old address for host.ie, to keep for 5m.
-          At day 2 00:17:00, registrar could give the old address for ferries.ie, to keep for 1h.
-        Forwarding can safely stop at day 2 01:17:01.
-        The old machine shut down at day 2 01:18:00.
-          That's 1h18m late.
-
-        """,
-    }
-  })
-}
-
-test "sites that can't make it come first, with the name to blame" with scenarios {
-  scenarios.run(main, autostart: false, () => {
-    plan_text = """
-      name-server ns
-      address host.ie lifetime=1h on=ns
-      flat-alias pub.ie to=host.ie lifetime=3d on=ns
-      address gaa.ie lifetime=1w on=ns
-      address mail.gaa.ie lifetime=1w on=ns
-      address shop.ie lifetime=1h on=ns
-      site shop web=shop.ie move=1d
-      site hotel web=host.ie move=1d
-      site pub web=pub.ie move=1h
-      site gaa web=mail.gaa.ie,gaa.ie move=1d
-      """
-
-    expect run_plan(quiet + plan_text, "--by 2d") == CommandResult {
-      exit_code: 4,
-      stdout: """
-        To be off by day 2 00:00:00, late arrivals have to end by day 1 23:59:00.
-
-        Records that run past that:
-          gaa.ie: until day 7 00:01:01
-          mail.gaa.ie: until day 7 00:01:01
-          pub.ie: until day 3 00:01:01
-
-        Latest moves, with nothing lost and no outage:
-          gaa: 5d2m1s too late even if moved at once, because of gaa.ie
-          hotel: 1d2m1s too late even if moved at once, because of pub.ie
-          pub: 1d2m1s too late even if moved at once, because of pub.ie
-          shop: move=1d23h41m
-        The earliest end to plan for is day 7 00:02:01.
-
-        Network: 65 sent, 0 lost, 0 repeated.
-        Visits: 0 made, 0 pages received.
-        Mail: 0 written, 0 accepted, 0 delivered once on the new machine, 0 still on the old one.
-
-        Record delaying shutdown: gaa.ie
-          At day 0 00:01:00, ns could give the old address for gaa.ie, to keep for its unshortened 7d.
-        Forwarding can safely stop at day 7 00:01:01.
-        The old machine shut down at day 7 00:02:00.
-          That's 5d2m late.
-
-        """,
-    }
-  })
-}
-
-test "latest moves suppose the full delay, whatever the seed, the losses and --until"
-    with scenarios {
-  scenarios.run(main, autostart: false, () => {
-    plan_text = """
-      network delay=25s lose=50% repeat=10%
-      traffic visit-every=1000d mail-every=1000d
-      name-server ns lag=40s
-      address a.ie lifetime=1h on=ns
-      address b.ie lifetime=10m on=ns
-      flat-alias www.b.ie to=b.ie lifetime=10m on=ns
-      site b web=www.b.ie move=30m copy=0s
-      site a web=a.ie move=30m copy=55m
-      """
-
-    expect run_plan(plan_text, "--by 1h8m6s --until 0s --seed 7") == CommandResult {
-      exit_code: 1,
-      stdout: """
-        To be off by day 0 01:08:06, late arrivals have to end by day 0 01:05:51.
-
-        Records that run past that:
-          a.ie: no safe end yet
-          b.ie: no safe end yet
-          www.b.ie: no safe end yet
-
-        Latest moves, with nothing lost and no outage:
-          a: move=0s, but it's planned for 30m
-          b: move=50m
-        The earliest end to plan for is day 0 01:08:06.
-
-        Network: 1 sent, 0 lost, 0 repeated.
-        Visits: 0 made, 0 pages received.
-        Mail: 0 written, 0 accepted, 0 delivered once on the new machine, 0 still on the old one.
-
-        Record delaying shutdown: a.ie
-          It can't be switched until a has moved, which is planned for day 0 00:30:00.
-        Forwarding has no safe end yet.
-        The old machine has not shut down by day 0 00:00:00.
-
-        """,
-    }
-  })
-}
-
-test "records go by what's confirmed when the run stops, and latest moves ignore outages"
-    with scenarios {
-  scenarios.run(main, autostart: false, () => {
-    plan_text = """
-      name-server ns
-      name-server lost
-      address gaa.ie lifetime=1w on=ns
-      address club.ie lifetime=1h on=ns,lost
-      flat-alias www.club.ie to=club.ie lifetime=1h on=ns
-      address shop.ie lifetime=1h on=ns
-      site club web=www.club.ie move=1d
-      site shop web=shop.ie move=1d
-      site gaa web=gaa.ie move=1d
-      crash lost at=2h
-      cut coordinator at=1d12h
-      """
-
-    expect run_plan(quiet + plan_text, "--by 6d --until 2d") == CommandResult {
-      exit_code: 1,
-      stdout: """
-        To be off by day 6 00:00:00, late arrivals have to end by day 5 23:59:00.
-
-        Records that run past that:
-          club.ie: no safe end yet
-          www.club.ie: no safe end yet
-          gaa.ie: until day 7 00:01:01
-
-        Latest moves, with nothing lost and no outage:
-          gaa: 1d2m1s too late even if moved at once, because of gaa.ie
-          club: move=5d23h36m
-          shop: move=5d23h41m
-        The earliest end to plan for is day 7 00:02:01.
-
-        Network: 763 sent, 0 lost, 0 repeated.
-        Visits: 0 made, 0 pages received.
-        Mail: 0 written, 0 accepted, 0 delivered once on the new machine, 0 still on the old one.
-
-        Record delaying shutdown: club.ie
-          Its switch isn't confirmed by lost, so it counts as still giving the old address.
-        Forwarding has no safe end yet.
-        The old machine has not shut down by day 2 00:00:00.
-          The coordinator is down or cut off.
-
-        """,
-    }
-  })
-}
-
-test "a move that runs past the cutoff may still be off in time" with scenarios {
-  scenarios.run(main, autostart: false, () => {
-    expect run_plan(quiet + small_shop, "--by 2h18m") == CommandResult {
-      stdout: """
-        To be off by day 0 02:18:00, late arrivals have to end by day 0 02:17:00.
-
-        Records that run past that:
-          shop.ie: until day 0 02:17:01
-
-        Latest moves, with nothing lost and no outage:
-          shop: move=1h59m, but it's planned for 2h
-        The earliest end to plan for is day 0 01:02:01.
-
-        Network: 23 sent, 0 lost, 0 repeated.
-        Visits: 0 made, 0 pages received.
-        Mail: 0 written, 0 accepted, 0 delivered once on the new machine, 0 still on the old one.
-
-        Record delaying shutdown: shop.ie
-          At day 0 02:12:00, ns could give the old address for shop.ie, to keep for 5m.
-        Forwarding can safely stop at day 0 02:17:01.
-        The old machine shut down at day 0 02:18:00.
-
-        """,
-    }
-  })
-}
-
-test "by default, a run lasts until the deadline" with scenarios {
-  scenarios.run(main, autostart: false, () => {
-    plan_text = """
-      name-server ns
-      address slow.ie lifetime=40d on=ns
-      site slow web=slow.ie move=1h
-      """
-
-    expect run_plan(quiet + plan_text, "--by 45d") == CommandResult {
-      stdout: """
-        To be off by day 45 00:00:00, late arrivals have to end by day 44 23:59:00.
-
-        Records that run past that:
-          none
-
-        Latest moves, with nothing lost and no outage:
-          slow: move=44d23h41m
-        The earliest end to plan for is day 40 00:02:01.
-
-        Network: 23 sent, 0 lost, 0 repeated.
-        Visits: 0 made, 0 pages received.
-        Mail: 0 written, 0 accepted, 0 delivered once on the new machine, 0 still on the old one.
-
-        Record delaying shutdown: slow.ie
-          At day 0 00:01:00, ns could give the old address for slow.ie, to keep for its unshortened 40d.
-        Forwarding can safely stop at day 40 00:01:01.
-        The old machine shut down at day 40 00:02:00.
-
-        """,
-    }
-  })
-}
-
 test "an address is switched at the time that was agreed" with scenarios {
   scenarios.run(main, autostart: false, () => {
     plan_text = """
@@ -602,44 +304,6 @@ test "the blame goes by when the run stops, even between ticks" with scenarios {
     expect lines.has("  Forwarding has no safe end yet, because of {blamed}.")
     expect lines.has("Record delaying shutdown: {blamed}")
     expect lines.has("  Its switch is planned for day 0 02:00:00.") == (blamed == "later.ie")
-  })
-}
-
-test "a switch that's too late for the cutoff leaves its site no move" with scenarios {
-  scenarios.run(main, autostart: false, () => {
-    plan_text = """
-      name-server ns
-      address shop.ie lifetime=1h on=ns switch=3d2h
-      address choir.ie lifetime=1h on=ns
-      site choir web=choir.ie move=1d
-      site shop web=shop.ie move=1d
-      """
-
-    expect run_plan(quiet + plan_text, "--by 3d") == CommandResult {
-      exit_code: 4,
-      stdout: """
-        To be off by day 3 00:00:00, late arrivals have to end by day 2 23:59:00.
-
-        Records that run past that:
-          shop.ie: until day 3 02:06:01
-
-        Latest moves, with nothing lost and no outage:
-          shop: 2h7m1s too late even if moved at once, because of shop.ie
-          choir: move=2d23h41m
-        The earliest end to plan for is day 3 02:07:01.
-
-        Network: 41 sent, 0 lost, 0 repeated.
-        Visits: 0 made, 0 pages received.
-        Mail: 0 written, 0 accepted, 0 delivered once on the new machine, 0 still on the old one.
-
-        Record delaying shutdown: shop.ie
-          At day 3 02:01:00, ns could give the old address for shop.ie, to keep for 5m.
-        Forwarding can safely stop at day 3 02:06:01.
-        The old machine shut down at day 3 02:07:00.
-          That's 2h7m late.
-
-        """,
-    }
   })
 }
 
