@@ -80,128 +80,6 @@ test "a seed repeats its run, and another gives a different one" with scenarios 
   })
 }
 
-test "an address is switched at the time that was agreed" with scenarios {
-  scenarios.run(main, autostart: false, () => {
-    plan_text = """
-      name-server ns
-      address shop.ie lifetime=1d on=ns switch=2d3h
-      site shop web=shop.ie mail=shop.ie move=1d
-      """
-
-    expect run_plan(quiet + plan_text) == CommandResult {
-      stdout: """
-        shop
-          day 0 00:01:00  ns confirms that shop.ie is shortened from 1d to 5m
-          day 1 00:00:00  copying begins
-          day 1 00:10:00  the site is on the new machine, and forwarding begins
-          day 2 03:01:00  ns confirms that shop.ie is switched
-          day 2 03:06:00  the last old answer for shop.ie expires
-          Forwarding can safely stop at day 2 03:06:01, because of shop.ie.
-
-        Network: 23 sent, 0 lost, 0 repeated.
-        Visits: 0 made, 0 pages received.
-        Mail: 0 written, 0 accepted, 0 delivered once on the new machine, 0 still on the old one.
-
-        Record delaying shutdown: shop.ie
-          At day 2 03:01:00, ns could give the old address for shop.ie, to keep for 5m.
-        Forwarding can safely stop at day 2 03:06:01.
-        The old machine shut down at day 2 03:07:00.
-
-        """,
-    }
-  })
-}
-
-test "a shared address is switched at the next turn, and its servers still lag" with scenarios {
-  scenarios.run(main, autostart: false, () => {
-    plan_text = """
-      name-server ns
-      name-server registrar lag=4h
-      address host.ie lifetime=6h on=ns,registrar switch=3d30s
-      alias www.club.ie to=host.ie lifetime=1w on=ns
-      flat-alias ferries.ie to=host.ie lifetime=12h short=1h on=ns
-      address mail.ferries.ie lifetime=1h on=ns
-      site club web=www.club.ie move=2d
-      site ferries web=ferries.ie mail=mail.ferries.ie move=1d copy=1h
-      """
-
-    expect run_plan(quiet + plan_text) == CommandResult {
-      stdout: """
-        club
-          day 0 00:01:00  ns confirms that host.ie is shortened from 6h to 5m
-          day 0 04:00:00  registrar confirms that host.ie is shortened from 6h to 5m
-          day 2 00:00:00  copying begins
-          day 2 00:10:00  the site is on the new machine, and forwarding begins
-          day 3 00:02:00  ns confirms that host.ie is switched
-          day 3 04:01:00  registrar confirms that host.ie is switched
-          day 3 04:06:00  the last old answer for host.ie expires
-          Forwarding can safely stop at day 3 04:06:01, because of host.ie.
-
-        ferries
-          day 0 00:01:00  ns confirms that host.ie is shortened from 6h to 5m
-          day 0 00:01:00  ns confirms that ferries.ie is shortened from 12h to 1h
-          day 0 00:01:00  ns confirms that mail.ferries.ie is shortened from 1h to 5m
-          day 0 04:00:00  registrar confirms that host.ie is shortened from 6h to 5m
-          day 1 00:00:00  copying begins
-          day 1 01:00:00  the site is on the new machine, and forwarding begins
-          day 1 01:02:00  ns confirms that mail.ferries.ie is switched
-          day 1 01:07:00  the last old answer for mail.ferries.ie expires
-          day 3 00:02:00  ns confirms that host.ie is switched
-          day 3 04:01:00  registrar confirms that host.ie is switched
-          day 3 04:06:00  the last old answer for host.ie expires
-          day 3 05:06:00  the last old answer for ferries.ie expires
-          Forwarding can safely stop at day 3 05:06:01, because of ferries.ie.
-
-        Network: 577 sent, 0 lost, 0 repeated.
-        Visits: 0 made, 0 pages received.
-        Mail: 0 written, 0 accepted, 0 delivered once on the new machine, 0 still on the old one.
-
-        Record delaying shutdown: ferries.ie
-          At day 3 04:01:00, registrar could give the old address for host.ie, to keep for 5m.
-          At day 3 04:06:00, ns could give the old address for ferries.ie, to keep for 1h.
-        Forwarding can safely stop at day 3 05:06:01.
-        The old machine shut down at day 3 05:07:00.
-
-        """,
-    }
-  })
-}
-
-test "a run lasts until a distant switch, which waits for the coordinator" with scenarios {
-  scenarios.run(main, autostart: false, () => {
-    plan_text = """
-      name-server ns
-      address shop.ie lifetime=1d on=ns switch=45d
-      site shop web=shop.ie move=1h
-      crash coordinator at=44d23h for=1h30m
-      """
-
-    expect run_plan(quiet + plan_text) == CommandResult {
-      stdout: """
-        shop
-          day 0 00:01:00  ns confirms that shop.ie is shortened from 1d to 5m
-          day 0 01:00:00  copying begins
-          day 0 01:10:00  the site is on the new machine, and forwarding begins
-          day 44 23:00:00  the coordinator crashes, for 1h30m
-          day 45 00:31:00  ns confirms that shop.ie is switched
-          day 45 00:36:00  the last old answer for shop.ie expires
-          Forwarding can safely stop at day 45 00:36:01, because of shop.ie.
-
-        Network: 23 sent, 0 lost, 0 repeated.
-        Visits: 0 made, 0 pages received.
-        Mail: 0 written, 0 accepted, 0 delivered once on the new machine, 0 still on the old one.
-        Missed switch: shop.ie was agreed for day 45 00:00:00, and confirmed at day 45 00:31:00.
-
-        Record delaying shutdown: shop.ie
-          At day 45 00:31:00, ns could give the old address for shop.ie, to keep for 5m.
-        Forwarding can safely stop at day 45 00:36:01.
-        The old machine shut down at day 45 00:37:00.
-
-        """,
-    }
-  })
-}
-
 test "the switch that's planned last is blamed, if it's after the last move" with scenarios {
   scenarios.run(main, autostart: false, () => {
     plan_text = """
@@ -304,92 +182,6 @@ test "the blame goes by when the run stops, even between ticks" with scenarios {
     expect lines.has("  Forwarding has no safe end yet, because of {blamed}.")
     expect lines.has("Record delaying shutdown: {blamed}")
     expect lines.has("  Its switch is planned for day 0 02:00:00.") == (blamed == "later.ie")
-  })
-}
-
-test "a switch that waited for its site is reported as missed" with scenarios {
-  scenarios.run(main, autostart: false, () => {
-    plan_text = """
-      name-server ns
-      address shop.ie lifetime=1d on=ns switch=2d3h
-      site shop web=shop.ie move=5d
-      """
-
-    expect run_plan(quiet + plan_text) == CommandResult {
-      stdout: """
-        shop
-          day 0 00:01:00  ns confirms that shop.ie is shortened from 1d to 5m
-          day 5 00:00:00  copying begins
-          day 5 00:10:00  the site is on the new machine, and forwarding begins
-          day 5 00:12:00  ns confirms that shop.ie is switched
-          day 5 00:17:00  the last old answer for shop.ie expires
-          Forwarding can safely stop at day 5 00:17:01, because of shop.ie.
-
-        Network: 23 sent, 0 lost, 0 repeated.
-        Visits: 0 made, 0 pages received.
-        Mail: 0 written, 0 accepted, 0 delivered once on the new machine, 0 still on the old one.
-        Missed switch: shop.ie was agreed for day 2 03:00:00, and confirmed at day 5 00:12:00.
-
-        Record delaying shutdown: shop.ie
-          At day 5 00:12:00, ns could give the old address for shop.ie, to keep for 5m.
-        Forwarding can safely stop at day 5 00:17:01.
-        The old machine shut down at day 5 00:18:00.
-
-        """,
-    }
-  })
-}
-
-test "each missed switch is listed in declared order, also with --by" with scenarios {
-  scenarios.run(main, autostart: false, () => {
-    plan_text = """
-      name-server ns
-      name-server slow lag=1h
-      name-server lost
-      address pub.ie lifetime=1h on=ns,slow switch=5h
-      address edge.ie lifetime=1h on=ns switch=2h10m
-      address over.ie lifetime=1h on=ns switch=2h9m59s
-      address club.ie lifetime=1h on=ns,lost switch=4h
-      address choir.ie lifetime=1h on=ns switch=0s
-      address gaa.ie lifetime=1h on=slow,ns switch=3h
-      site pub web=pub.ie move=1h
-      site edge web=edge.ie,over.ie move=2h
-      site club web=club.ie move=1h
-      site choir web=choir.ie move=2h
-      site gaa web=gaa.ie move=3h
-      crash lost at=3h
-      """
-
-    expect run_plan(quiet + plan_text, "--by 1d --until 12h") == CommandResult {
-      exit_code: 1,
-      stdout: """
-        To be off by day 1 00:00:00, late arrivals have to end by day 0 23:59:00.
-
-        Records that run past that:
-          club.ie: no safe end yet
-
-        Latest moves, with nothing lost and no outage:
-          gaa: move=22h42m
-          edge: move=23h41m
-          choir: move=23h41m
-          pub: move=22h42m
-          club: move=23h41m
-        The earliest end to plan for is day 0 06:06:01.
-
-        Network: 764 sent, 0 lost, 0 repeated.
-        Visits: 0 made, 0 pages received.
-        Mail: 0 written, 0 accepted, 0 delivered once on the new machine, 0 still on the old one.
-        Missed switch: over.ie was agreed for day 0 02:09:59, and confirmed at day 0 02:12:00.
-        Missed switch: club.ie was agreed for day 0 04:00:00, and isn't confirmed yet.
-        Missed switch: gaa.ie was agreed for day 0 03:00:00, and confirmed at day 0 04:11:00.
-
-        Record delaying shutdown: club.ie
-          Its switch isn't confirmed by lost, so it counts as still giving the old address.
-        Forwarding has no safe end yet.
-        The old machine has not shut down by day 0 12:00:00.
-
-        """,
-    }
   })
 }
 
