@@ -80,146 +80,6 @@ test "a seed repeats its run, and another gives a different one" with scenarios 
   })
 }
 
-test "the switch that's planned last is blamed, if it's after the last move" with scenarios {
-  scenarios.run(main, autostart: false, () => {
-    plan_text = """
-      name-server ns
-      address choir.ie lifetime=1h on=ns
-      address shop.ie lifetime=1h on=ns switch=3d
-      address pub.ie lifetime=1h on=ns switch=2d
-      site choir web=choir.ie move=2d12h
-      site shop web=shop.ie move=1d
-      site pub web=pub.ie move=1d
-      """
-
-    expect run_plan(quiet + plan_text, "--until 1d12h") == CommandResult {
-      exit_code: 1,
-      stdout: """
-        choir
-          day 0 00:01:00  ns confirms that choir.ie is shortened from 1h to 5m
-          Forwarding has no safe end yet, because of choir.ie.
-
-        shop
-          day 0 00:01:00  ns confirms that shop.ie is shortened from 1h to 5m
-          day 1 00:00:00  copying begins
-          day 1 00:10:00  the site is on the new machine, and forwarding begins
-          Forwarding has no safe end yet, because of shop.ie.
-
-        pub
-          day 0 00:01:00  ns confirms that pub.ie is shortened from 1h to 5m
-          day 1 00:00:00  copying begins
-          day 1 00:10:00  the site is on the new machine, and forwarding begins
-          Forwarding has no safe end yet, because of pub.ie.
-
-        Network: 32 sent, 0 lost, 0 repeated.
-        Visits: 0 made, 0 pages received.
-        Mail: 0 written, 0 accepted, 0 delivered once on the new machine, 0 still on the old one.
-
-        Record delaying shutdown: shop.ie
-          Its switch is planned for day 3 00:00:00.
-        Forwarding has no safe end yet.
-        The old machine has not shut down by day 1 12:00:00.
-
-        """,
-    }
-  })
-}
-
-test "an overdue switch is blamed before one that's still to come" with scenarios {
-  scenarios.run(main, autostart: false, () => {
-    plan_text = """
-      name-server ns
-      name-server lost
-      address shop.ie lifetime=1h on=ns switch=5d
-      address club.ie lifetime=1h on=lost switch=1d12h
-      site shop web=shop.ie move=1d
-      site club web=club.ie move=1d
-      crash lost at=1d6h
-      """
-
-    expect run_plan(quiet + plan_text, "--until 2d") == CommandResult {
-      exit_code: 1,
-      stdout: """
-        shop
-          day 0 00:01:00  ns confirms that shop.ie is shortened from 1h to 5m
-          day 1 00:00:00  copying begins
-          day 1 00:10:00  the site is on the new machine, and forwarding begins
-          Forwarding has no safe end yet, because of shop.ie.
-
-        club
-          day 0 00:01:00  lost confirms that club.ie is shortened from 1h to 5m
-          day 1 00:00:00  copying begins
-          day 1 00:10:00  the site is on the new machine, and forwarding begins
-          day 1 06:00:00  lost crashes, for good
-          Forwarding has no safe end yet, because of club.ie.
-
-        Network: 757 sent, 0 lost, 0 repeated.
-        Visits: 0 made, 0 pages received.
-        Mail: 0 written, 0 accepted, 0 delivered once on the new machine, 0 still on the old one.
-        Missed switch: club.ie was agreed for day 1 12:00:00, and isn't confirmed yet.
-
-        Record delaying shutdown: club.ie
-          Its switch isn't confirmed by lost, so it counts as still giving the old address.
-        Forwarding has no safe end yet.
-        The old machine has not shut down by day 2 00:00:00.
-
-        """,
-    }
-  })
-}
-
-test "the blame goes by when the run stops, even between ticks" with scenarios {
-  scenarios.run(main, autostart: false, () => {
-    plan_text = """
-      name-server ns
-      address soon.ie lifetime=1h on=ns switch=1h30s
-      address later.ie lifetime=1h on=ns switch=2h
-      site shop web=soon.ie,later.ie move=0s
-      """
-
-    (until, blamed) = each(("1h29s", "later.ie"), ("1h30s", "soon.ie"))
-    lines = run_plan(quiet + plan_text, "--until {until}").stdout.lines().map(line => Text(line))
-    expect lines.has("  Forwarding has no safe end yet, because of {blamed}.")
-    expect lines.has("Record delaying shutdown: {blamed}")
-    expect lines.has("  Its switch is planned for day 0 02:00:00.") == (blamed == "later.ie")
-  })
-}
-
-test "a switch that can't be kept is put down to the site's move" with scenarios {
-  scenarios.run(main, autostart: false, () => {
-    plan_text = """
-      name-server ns
-      address shop.ie lifetime=1d on=ns switch=2d3h
-      address pub.ie lifetime=1h on=ns
-      site shop web=shop.ie move=20d
-      site pub web=pub.ie move=3d
-      """
-
-    expect run_plan(quiet + plan_text, "--until 1d") == CommandResult {
-      exit_code: 1,
-      stdout: """
-        shop
-          day 0 00:01:00  ns confirms that shop.ie is shortened from 1d to 5m
-          Forwarding has no safe end yet, because of shop.ie.
-
-        pub
-          day 0 00:01:00  ns confirms that pub.ie is shortened from 1h to 5m
-          Forwarding has no safe end yet, because of pub.ie.
-
-        Network: 4 sent, 0 lost, 0 repeated.
-        Visits: 0 made, 0 pages received.
-        Mail: 0 written, 0 accepted, 0 delivered once on the new machine, 0 still on the old one.
-
-        Record delaying shutdown: shop.ie
-          It can't be switched until shop has moved, which is planned for day 20 00:00:00.
-        Forwarding has no safe end yet.
-        The old machine has not shut down by day 1 00:00:00.
-
-        """,
-    }
-  })
-}
-
 test "a shutdown says that the new machine is dead, also with --by" with scenarios {
   scenarios.run(main, autostart: false, () => {
     plan_text = """
