@@ -23,6 +23,17 @@ pub const small_shop = """
 
   """
 
+// It has a message in each second. Late arrivals end at 00:08:01, but the old machine can't pass
+// their mail on until 00:12:00.
+pub const mail_held_up = """
+  network delay=0s
+  traffic mail-every=1s
+  name-server ns
+  address m.ie lifetime=5m on=ns
+  site m mail=m.ie move=0s copy=1m
+  cut new-machine at=2m for=10m
+  """
+
 // Each file in reports/ is all that one test's run prints.
 const reports: [(Str, Str)] = embed "reports/"
 

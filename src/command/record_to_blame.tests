@@ -77,3 +77,38 @@ test "the blame goes by when the run stops, even between ticks" {
   expect lines.has("Record delaying shutdown: {blamed}")
   expect lines.has("  Its switch is planned for day 0 02:00:00.") == (blamed == "later.ie")
 }
+
+test "a site that has moved unheard is put down to the coordinator" {
+  plan_text = """
+    name-server ns
+    address a.ie lifetime=1h on=ns
+    site a web=a.ie move=1h
+    crash coordinator at=1h5m
+    """
+
+  ran = move_sites(quiet + plan_text)
+  expect lines_from(ran.stdout, "Record delaying")[..2] == [
+    "Record delaying shutdown: a.ie",
+    "  It can't be switched until the coordinator hears that a has moved.",
+  ]
+
+  expect ran == saved("blame_unheard_move", exit_code: 1)
+}
+
+test "a move that never began is blamed with its planned time, even once that's past" {
+  plan_text = """
+    network delay=0s lose=100%
+    traffic visit-every=1000d mail-every=1000d
+    name-server ns
+    address a.ie lifetime=1h on=ns
+    site a web=a.ie move=30m
+    """
+
+  ran = move_sites(plan_text, "--until 1h")
+  expect lines_from(ran.stdout, "Record delaying")[..2] == [
+    "Record delaying shutdown: a.ie",
+    "  It can't be switched until a has moved, which is planned for day 0 00:30:00.",
+  ]
+
+  expect ran == saved("blame_lost_move", exit_code: 1)
+}

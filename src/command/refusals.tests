@@ -18,6 +18,25 @@ test "a bad plan or option exits with 2" {
   expect move_sites(shop, each("--until soon", "--until=-1h", "--seed x")).exit_code == 2
 }
 
+test "a time with no unit, as in a zone file, is a bad plan" {
+  ran = move_sites("name-server ns\naddress a.ie lifetime=3600 on=ns\nsite a web=a.ie move=1h\n")
+  expect ran.exit_code == 2 and ran.stdout == ""
+  expect ran.stderr.contains("line 2: lifetime= takes whole seconds")
+}
+
+test "a plan may have a byte-order mark, CR LF, capitals and final dots" {
+  plan_text = """
+    name-server NS.  # Ours.
+    address Shop.IE. lifetime=2m on=ns
+    site Shop web=shop.ie move=0s
+
+    """
+
+  ran = move_sites("\u{feff}{quiet}{plan_text}".replace("\n", "\r\n"))
+  expect ran.stdout.starts_with("shop\n") and ran.stdout.contains("ns confirms that shop.ie")
+  expect ran == saved("odd_spelling")
+}
+
 test "a flat alias with switch= is a bad plan" {
   plan_text = """
     name-server ns

@@ -2,8 +2,8 @@
 
 import server/scenarios
 import ../main { move_sites }
-import ../report_lines { lines_from }
-import ./common { quiet, saved, shop }
+import ../report_lines { lines_from, lines_with }
+import ./common { mail_held_up, quiet, saved, shop }
 
 with scenarios
 
@@ -96,4 +96,32 @@ test "an outage counts from its first second, and not once it's over" {
   ]
 
   expect ran == saved("edges_of_outages", exit_code: 1)
+}
+
+test "while mail is held up, there's an end of arrivals but no safe time" {
+  ran = move_sites(mail_held_up, "--until 10m")
+  expect lines_from(ran.stdout, "Late arrivals") == [
+    "Late arrivals end at day 0 00:08:01.",
+    "Forwarding has to go on until then, and until all mail is passed on.",
+    "The old machine has not shut down by day 0 00:10:00.",
+    "  It still has mail to pass on.",
+    "  The new machine is down or cut off.",
+  ]
+
+  expect ran == saved("mail_still_held", exit_code: 1)
+}
+
+test "mail that's been delivered is still to pass on until the old machine hears so" {
+  plan_text = """
+    network delay=30s
+    traffic mail-every=1m
+    name-server ns
+    address a.ie lifetime=1h on=ns
+    site a web=a.ie mail=a.ie move=1h
+    cut old-machine at=1h13m
+    """
+
+  ran = move_sites(plan_text, "--until 1d")
+  expect lines_with(ran.stdout, "Mail:")[0].ends_with(", 0 still on the old one.")
+  expect lines_from(ran.stdout, "The old machine")[1] == "  It still has mail to pass on."
 }
