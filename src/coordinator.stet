@@ -316,43 +316,3 @@ pub fn Coordinator.safe_from(self, outlook: Outlook) -> Time? {
   :ends_with(answer) = outlook else return none
   answer.expires() + @plan.network.delay + 1
 }
-
-// Returns the outlook that holds up the shutdown longest, or none if there are none. An unconfirmed
-// switch outlasts any expiry, and one that's overdue comes before one that waits for its time,
-// or for a site to move.
-pub fn Coordinator.delaying(self, outlooks: [Outlook], now: Time) -> Outlook? {
-  claim (result is none) == outlooks.is_empty()
-  claim if result is some(last) {
-    outlooks.has(last) and every other in outlooks {
-      every time: Int {
-        if other.covers(time) { last.covers(time) }
-      }
-    }
-  }
-
-  outlooks.max_by(outlook => match outlook {
-    :ends_with(answer) => (0, answer.expires())
-    :unconfirmed(record) if @is_switch_planned(record, now) =>
-      (1, @plan.names.records[record].switch_at)
-    :unconfirmed(record) => if @last_to_move(record) is some(site) {
-      (1, @plan.sites[site].move_at)
-    } else {
-      (2, 0)
-    }
-  })
-}
-
-// Whether the record's `switch=` is still to come, and each of its sites is planned to move before
-// then. If one isn't, the switch waits for that site, and its own time explains nothing.
-pub fn Coordinator.is_switch_planned(self, id: RecordId, now: Time) -> Bool {
-  record = @plan.names.records[id]
-  record.awaits_switch_time(now)
-    and @sites_behind[id].all(site => @plan.sites[site].move_at < record.switch_at)
-}
-
-// Of the sites that keep this record from being switched, returns the one that's planned last.
-pub fn Coordinator.last_to_move(self, record: RecordId) -> SiteId? {
-  @sites_behind[record]
-    .filter(site => not @moved.has(site))
-    .max_by(site => @plan.sites[site].move_at)
-}

@@ -10,7 +10,7 @@ fn site(name: RecordId, move_at: times.Seconds) -> Site {
 }
 
 // Sites 0 and 1 share address 0, by an alias and a flat alias. Site 2 has address 3 to itself.
-const shared_hosting = Plan {
+pub const shared_hosting = Plan {
   servers: [Server { name: "ns", lag: 0 }],
   names: Names {
     records: [record(:address), record(:alias(0)), record(:flat_alias(0)), record(:address)],
@@ -27,7 +27,7 @@ fn orders(coordinator: Coordinator, now: Time) -> List<Message> {
 }
 
 // Has had every lifetime shortened at time 50.
-fn prepared() -> Coordinator {
+pub fn prepared() -> Coordinator {
   var coordinator = Coordinator(shared_hosting)
   coordinator.receive(:published(0, versions(:shortened, [0, 2, 3])), 50)
   coordinator
@@ -62,15 +62,6 @@ test "the shutdown waits for the last old answer, and for whoever set out with i
   expect orders(coordinator, 1066) == [:shut_down]
 }
 
-test "the blame goes to an overdue switch, or else to the last site to move" {
-  var coordinator = prepared()
-  outlooks = coordinator.ledger.outlooks(shared_hosting.names)
-  expect coordinator.delaying(outlooks, 210) == :unconfirmed(0)
-  expect coordinator.last_to_move(0) == 1
-  coordinator.receive(:moved(2), 210)
-  expect coordinator.delaying(outlooks, 210) == :unconfirmed(3)
-}
-
 test "an address waits for a site that only reaches it by mail, at the end of a chain" {
   plan = Plan {
     ..shared_hosting,
@@ -86,12 +77,4 @@ test "an address waits for a site that only reaches it by mail, at the end of a 
   expect orders(coordinator, 120) == [:move(1)]
   coordinator.receive(:moved(1), 130)
   expect orders(coordinator, 180) == [:update(versions(:switched, [0, 3]))]
-}
-
-test "the last site to move is found by its time, wherever it's declared" {
-  coordinator =
-    Coordinator(Plan { ..shared_hosting, sites: [site(1, 300), site(2, 100), site(3, 400)] })
-  expect coordinator.last_to_move(0) == 0
-  expect coordinator.delaying(coordinator.ledger.outlooks(shared_hosting.names), 0)
-    == :unconfirmed(3)
 }

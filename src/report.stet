@@ -4,7 +4,7 @@
 import ./audit { Audit }
 import ./deadline { Deadline }
 import ./deadline_report
-import ./delay
+import ./blame
 import ./ledger { Outlook }
 import ./missed_switches
 import ./names { RecordId }
@@ -35,7 +35,7 @@ fn timelines(run: Simulation, outlooks: [Outlook], end: Time) -> Text {
     for event in timeline.events(run, id, outlooks, end) { out.add("  {event.line()}\n") }
 
     safe = safe_time.of_site(run.coordinator, run.old_machine, id, outlooks, end)
-    blamed = delay.explain(run, safe.last, outlooks, end).record
+    blamed = blame.explain(run.coordinator, run.old_machine, safe.cause, outlooks).record
     for line in forwarding(safe, ", because of {blamed}") { out.add("  {line}\n") }
     out.add("\n")
   }
@@ -44,12 +44,12 @@ fn timelines(run: Simulation, outlooks: [Outlook], end: Time) -> Text {
 }
 
 // Says when forwarding can stop. If mail could make that later than the end of arrivals, each gets
-// a line. `blame` goes after whichever time the name records decide.
-fn forwarding(safe: SafeTime, blame: Str) -> List<Text> {
-  arrivals_end = safe.arrivals_end else return ["Forwarding has no safe end yet{blame}."]
-  arrivals = "Late arrivals end at {time_text(arrivals_end)}{blame}."
+// a line. `because` goes after whichever time the name records decide.
+fn forwarding(safe: SafeTime, because: Str) -> List<Text> {
+  arrivals_end = safe.arrivals_end else return ["Forwarding has no safe end yet{because}."]
+  arrivals = "Late arrivals end at {time_text(arrivals_end)}{because}."
   match safe.from {
-    some(at) if at == arrivals_end => ["Forwarding can safely stop at {time_text(at)}{blame}."]
+    some(at) if at == arrivals_end => ["Forwarding can safely stop at {time_text(at)}{because}."]
     some(at) => [
       arrivals,
       "Forwarding can safely stop at {time_text(at)}, when the last mail was passed on.",
@@ -89,9 +89,9 @@ fn verdict(run: Simulation, audit: Audit, outlooks: [Outlook], end: Time, due: D
   proved require run.coordinator.ledger.has_outlooks(run.coordinator.plan.names, outlooks)
 
   safe = safe_time.of_machine(run.coordinator, run.old_machine, outlooks, end)
-  cause = delay.explain(run, safe.last, outlooks, end)
-  var out = "Record delaying shutdown: {cause.record}\n"
-  for reason in cause.reasons { out.add("  {reason}\n") }
+  blamed = blame.explain(run.coordinator, run.old_machine, safe.cause, outlooks)
+  var out = "Record delaying shutdown: {blamed.record}\n"
+  for reason in blamed.reasons { out.add("  {reason}\n") }
   for line in forwarding(safe, "") { out.add("{line}\n") }
   if run.shut_down_at is not none {
     out.add("The old machine shut down at {time_text(end)}.\n")

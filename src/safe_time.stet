@@ -1,5 +1,6 @@
 // When forwarding can stop, for one site or for the whole machine. The report prints these times.
 
+import ./blame { Cause }
 import ./coordinator { Coordinator }
 import ./ledger { Outlook }
 import ./messages { MailId, SiteId }
@@ -10,7 +11,7 @@ import ./times { Time }
 
 pub data SafeTime {
   arrivals_end: Time?,  // None while a switch is unconfirmed.
-  last: Outlook,        // The outlook that decides `arrivals_end`.
+  cause: Cause,         // What decides `arrivals_end`.
   from: Time?,          // None too while there's mail to pass on, or more could arrive.
 }
 
@@ -48,9 +49,9 @@ pub fn of_site(
   }
 
   records = coordinator.plan.records_of(coordinator.plan.sites[site])
-  (arrivals_end, last) = end_of_arrivals(coordinator, records, outlooks, now)
+  (arrivals_end, cause) = end_of_arrivals(coordinator, records, outlooks, now)
   from = after_mail(coordinator.plan, machine, [site], arrivals_end, now)
-  SafeTime { arrivals_end, last, from }
+  SafeTime { arrivals_end, cause, from }
 }
 
 pub fn of_machine(
@@ -85,9 +86,9 @@ pub fn of_machine(
 
   records = List.filled_by(outlooks.size, id => RecordId(id))
   sites = List.filled_by(coordinator.plan.sites.size, id => SiteId(id))
-  (arrivals_end, last) = end_of_arrivals(coordinator, records, outlooks, now)
+  (arrivals_end, cause) = end_of_arrivals(coordinator, records, outlooks, now)
   from = after_mail(coordinator.plan, machine, sites, arrivals_end, now)
-  SafeTime { arrivals_end, last, from }
+  SafeTime { arrivals_end, cause, from }
 }
 
 // Whether the site's last message is known to have been passed on by `time`. Until arrivals have
@@ -130,13 +131,13 @@ fn after_mail(
   from
 }
 
-// Returns the time, and the outlook that decides it.
+// Returns the time, and what decides it.
 fn end_of_arrivals(
   coordinator: Coordinator,
   records: [RecordId],
   outlooks: [Outlook],
   now: Time,
-) -> (Time?, Outlook) {
+) -> (Time?, Cause) {
   proved require coordinator.ledger.has_outlooks(coordinator.plan.names, outlooks)
   claim every time: Time {
     has_come(result.0, time)
@@ -151,7 +152,7 @@ fn end_of_arrivals(
     }
   }
 
-  last =
-    coordinator.delaying(records.map(id => outlooks[id]), now) else panic("each site has a name")
-  (coordinator.safe_from(last), last)
+  cause = blame.worst(coordinator, records.map(id => outlooks[id]), now)
+    else panic("each site has a name")
+  (coordinator.safe_from(cause.outlook()), cause)
 }

@@ -1,9 +1,27 @@
 import random
+import ./coordinator { prepared, shared_hosting }
 import ./names { Names, Record }
 import ./plan { Plan }
 import ./plan_file
 import ./random_moves { random_plan, records_used }
+import ./simulation { Simulation }
 import ./times { Seconds, Time, day, hour }
+
+test "the blame goes to an overdue switch, or else to the last site to move" {
+  var coordinator = prepared()
+  outlooks = coordinator.ledger.outlooks(shared_hosting.names)
+  expect worst(coordinator, outlooks, 210) == :unmoved_site(0, 1)
+  coordinator.receive(:moved(2), 210)
+  expect worst(coordinator, outlooks, 210) == :silent_server(3)
+}
+
+test "the last site to move is found by its time, wherever it's declared" {
+  var plan = copy shared_hosting
+  for id, move_at in [300, 100, 400] { plan.sites[id].move_at = Seconds(move_at) }
+  coordinator = Coordinator(plan)
+  expect last_to_move(coordinator, 0) == 0
+  expect worst(coordinator, coordinator.ledger.outlooks(plan.names), 0) == :unmoved_site(3, 2)
+}
 
 const text = """
   network delay=0s
@@ -15,23 +33,23 @@ const text = """
   site shop web=apex move=1h
   """
 
-fn delay_at(limit: Time, plan_text: Str) -> Delay { delay_in(plan_file.parse(plan_text), limit) }
+fn blame_at(limit: Time, plan_text: Str) -> Blame { blame_in(plan_file.parse(plan_text), limit) }
 
-fn delay_in(plan: Plan, limit: Time) -> Delay {
+fn blame_in(plan: Plan, limit: Time) -> Blame {
   var run = Simulation(plan, 1)
   run.run(limit)
   outlooks = run.coordinator.ledger.outlooks(run.coordinator.plan.names)
-  last = run.coordinator.delaying(outlooks, limit) else panic("there are names")
-  explain(run, last, outlooks, limit)
+  cause = worst(run.coordinator, outlooks, limit) else panic("there are names")
+  explain(run.coordinator, run.old_machine, cause, outlooks)
 }
 
 test "an address waits for its site, and then for its servers" {
-  expect delay_at(0, text) == Delay {
+  expect blame_at(0, text) == Blame {
     record: "host",
     reasons: ["It can't be switched until shop has moved, which is planned for day 0 01:00:00."],
   }
 
-  expect delay_at(2 * hour, text) == Delay {
+  expect blame_at(2 * hour, text) == Blame {
     record: "host",
     reasons: [
       "Its switch isn't confirmed by theirs, so it counts as still giving the old address.",
@@ -40,7 +58,7 @@ test "an address waits for its site, and then for its servers" {
 }
 
 test "an old answer is traced through a flat alias" {
-  expect delay_at(day, text) == Delay {
+  expect blame_at(day, text) == Blame {
     record: "apex",
     reasons: [
       "At day 0 02:00:00, theirs could give the old address for host, to keep for its unshortened 1d.",
@@ -50,34 +68,34 @@ test "an old answer is traced through a flat alias" {
 }
 
 test "a flat alias's target isn't blamed for the alias's own long lifetime" {
-  expect delay_at(day, text.replace("lifetime=1h", "lifetime=3d")).reasons == [
+  expect blame_at(day, text.replace("lifetime=1h", "lifetime=3d")).reasons == [
     "At day 0 00:01:00, ours could give the old address for apex, to keep for its unshortened 3d.",
   ]
 }
 
 test "a switch is planned until its very second, whether or not its site has moved" {
   agreed = text.replace("on=ours,theirs", "on=ours,theirs switch=3h30s")
-  expect delay_at(each(0, hour + 60, 3 * hour + 29), agreed)
-    == Delay { record: "host", reasons: ["Its switch is planned for day 0 03:00:30."] }
-  expect delay_at(3 * hour + 30, agreed).reasons == [
+  expect blame_at(each(0, hour + 60, 3 * hour + 29), agreed)
+    == Blame { record: "host", reasons: ["Its switch is planned for day 0 03:00:30."] }
+  expect blame_at(3 * hour + 30, agreed).reasons == [
     "Its switch isn't confirmed by ours or theirs, so it counts as still giving the old address.",
   ]
 }
 
 test "a switch that's past its time is put down to the site that it waits for" {
   agreed = text.replace("on=ours,theirs", "on=ours,theirs switch=1h1s")
-  expect delay_at(hour, agreed).reasons == ["Its switch is planned for day 0 01:00:01."]
-  expect delay_at(hour + 1, agreed) == delay_at(hour + 1, text)
+  expect blame_at(hour, agreed).reasons == ["Its switch is planned for day 0 01:00:01."]
+  expect blame_at(hour + 1, agreed) == blame_at(hour + 1, text)
 }
 
 test "a switch that's no later than its site's move is never said to be planned" {
   agreed = text.replace("on=ours,theirs", "on=ours,theirs switch={each("30m", "1h")}")
   limit = each(0, 1799, 1800, hour - 1, hour)
-  expect delay_at(limit, agreed) == delay_at(limit, text)
+  expect blame_at(limit, agreed) == blame_at(limit, text)
 }
 
 fn blamed(limit: Time, first: Str, second: Str, move: Str) -> Text {
-  delay_at(limit, """
+  blame_at(limit, """
     name-server ns
     address first lifetime=1h on=ns {first}
     address second lifetime=1h on=ns {second}
@@ -122,8 +140,8 @@ test "a switch= only counts in the blame if all of its sites are planned before 
 
   for hours in 0..5 {
     limit = Time(hour * hours + rng.below(2) * rng.below(hour))
-    blame = delay_in(Plan { ..plan, names: Names { records: agreed } }, limit)
-    expect blame == delay_in(Plan { ..plan, names: Names { records: possible } }, limit)
+    blame = blame_in(Plan { ..plan, names: Names { records: agreed } }, limit)
+    expect blame == blame_in(Plan { ..plan, names: Names { records: possible } }, limit)
 
     blamed = possible.first_where(record => record.name == blame.record) else panic("it's declared")
     expect (blame.reasons == ["Its switch is planned for {time_text(blamed.switch_at)}."])
