@@ -4,6 +4,7 @@
 import random
 import ./plan_file
 import ./random_moves { lasting_fault, latest, nodes, random_faults, random_plan, run_with_model }
+import ./runs { run_plan }
 import ./times { day, minute }
 
 // The real machines can't double a message, or go off with one, so these mailboxes are made up.
@@ -59,8 +60,8 @@ test "with no faults, the old machine is off within a minute of the last old ans
 test "a run that's stopped at any time has done no harm" (seed: u64) {
   set_time_limit(120s)
   var rng = random.new(seed)
-  var run = Simulation(plan_file.parse(random_plan(edit rng) + random_faults(edit rng)), seed)
-  run.run(rng.below(30_000))
+  plan = plan_file.parse(random_plan(edit rng) + random_faults(edit rng))
+  run = run_plan(plan, rng.below(30_000), seed)
   expect not Audit.of(run).found_harm()
 }
 

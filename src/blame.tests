@@ -4,7 +4,7 @@ import ./names { Names, Record }
 import ./plan { Plan }
 import ./plan_file
 import ./random_moves { random_plan, records_used }
-import ./simulation { Simulation }
+import ./runs { outlooks_of, run_plan }
 import ./times { Seconds, Time, day, hour }
 
 test "the blame goes to an overdue switch, or else to the last site to move" {
@@ -36,9 +36,8 @@ const text = """
 fn blame_at(limit: Time, plan_text: Str) -> Blame { blame_in(plan_file.parse(plan_text), limit) }
 
 fn blame_in(plan: Plan, limit: Time) -> Blame {
-  var run = Simulation(plan, 1)
-  run.run(limit)
-  outlooks = run.coordinator.ledger.outlooks(run.coordinator.plan.names)
+  run = run_plan(plan, limit)
+  outlooks = outlooks_of(run)
   cause = worst(run.coordinator, outlooks, limit) else panic("there are names")
   explain(run.coordinator, run.old_machine, cause, outlooks)
 }

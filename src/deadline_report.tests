@@ -4,11 +4,12 @@ import random
 import ./names { RecordId }
 import ./plan_file
 import ./random_moves { lasting_fault, random_faults, random_plan, run_with_model }
+import ./runs { outlooks_of, run_text }
 import ./simulation { Simulation }
 import ./times { day, hour }
 
 fn listed(run: Simulation, cutoff: Time) -> List<Text> {
-  outlooks = run.coordinator.ledger.outlooks(run.coordinator.plan.names)
+  outlooks = outlooks_of(run)
   records(run.coordinator, outlooks, cutoff).lines()[1..].map(line => Text(line.trim()))
 }
 
@@ -27,8 +28,7 @@ test "records with no end come first, then the latest, and never an alias" {
     cut silent at=0s
     """
 
-  var run = Simulation(plan_file.parse(plan_text), 1)
-  run.run(day)
+  run = run_text(plan_text, day)
   all: List<Text> = [
     "stuck: no safe end yet",
     "behind: no safe end yet",

@@ -6,7 +6,7 @@ import ./deadline { Deadline }
 import ./names { RecordId }
 import ./plan { Site }
 import ./random_moves { arrivals_ends, faultless_plan, records_used, run_at_full_delay }
-import ./simulation { Simulation }
+import ./runs { run_plan }
 import ./times { Seconds, minute }
 
 // Runs the site's move at full delay, with no other site to wait for. Returns the last to end of
@@ -87,8 +87,7 @@ test "if no site is planned later than its latest move, the old machine is off i
   plan.traffic.mail_gap = if off_by < 3000 { 5 } else { 120 }
   plan.network.repeat = if rng.chance(0.5) { 0 } else { 50 }
   plan.network.takes_full_delay = rng.chance(0.5)
-  var run = Simulation(plan, seed)
-  run.run(off_by)
+  run = run_plan(plan, off_by, seed)
   expect run.shut_down_at is some(at) and at <= off_by
   expect not Audit.of(run).found_harm()
 }

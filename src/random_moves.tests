@@ -4,6 +4,7 @@ import random
 import ./names { Names, Record, RecordId, Stage }
 import ./plan { Plan, Site }
 import ./plan_file
+import ./runs { outlooks_of, run_plan }
 import ./simulation { Simulation }
 import ./times { Seconds, Time, day }
 
@@ -91,16 +92,13 @@ fn short_wait(edit rng: random.Rng) -> Seconds {
 // Runs the move to its end, with every message taking the full delay.
 pub fn run_at_full_delay(take plan: Plan, seed: u64) -> Simulation {
   plan.network.takes_full_delay = true
-  var run = Simulation(plan, seed)
-  run.run(30 * day)
-  run
+  run_plan(plan, 30 * day, seed)
 }
 
 // When late arrivals end for each record, in a run that has finished.
 pub fn arrivals_ends(run: Simulation) -> List<Time> {
-  coordinator = run.coordinator
-  coordinator.ledger.outlooks(coordinator.plan.names)
-    .map(outlook => coordinator.safe_from(outlook) else panic("the run has finished"))
+  outlooks_of(run)
+    .map(outlook => run.coordinator.safe_from(outlook) else panic("the run has finished"))
 }
 
 // Half of the time, an outage of the new machine that may leave mail waiting after arrivals end.

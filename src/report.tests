@@ -8,6 +8,7 @@ import ./random_moves {
   LastUses, faultless_plan, lasting_fault, latest, mail_fault, nodes, random_faults, random_plan,
   records_used, run_with_model,
 }
+import ./runs { printed, report_of, run_plan, run_text }
 import ./times { Seconds, day, hour, length_text }
 
 // Each site is held up by a different name, and `spare`, which none uses, outlasts them all. Every
@@ -27,12 +28,6 @@ const three_sites = """
   site mailer web=web mail=mx move=10m
   site chained web=web,apex mail=web move=10m
   """
-
-fn printed(plan_text: Str, limit: Time) -> Text {
-  var run = Simulation(plan_file.parse(plan_text), 1)
-  run.run(limit)
-  text(run, Audit.of(run), limit)
-}
 
 // Returns the line for each site, and then the one for the whole machine.
 fn forwarding_lines(report: Str) -> List<Text> {
@@ -133,8 +128,7 @@ test "each site's timeline has its own move, and each server of each of its reco
 
 test "the totals tell delivered mail from accepted mail, and pages from visits" {
   lossy = three_sites.replace("delay=0s", "lose=30%").replace("every=1d", "every=1m")
-  var run = Simulation(plan_file.parse(lossy), 1)
-  run.run(hour)
+  run = run_text(lossy, hour)
   (network, outside) = (run.network, run.outside)
   expect network.lost > 0 and outside.pages() < outside.visits()
   expect totals(run, Audit { accepted: 5, delivered: 3, held: 2 }, hour).lines() == [
@@ -145,8 +139,7 @@ test "the totals tell delivered mail from accepted mail, and pages from visits" 
 }
 
 test "a run that did harm says so" {
-  var run = Simulation(plan_file.parse(three_sites), 1)
-  run.run(day)
+  run = run_text(three_sites, day)
   expect not text(run, Audit {}, day).contains("harm")
   expect text(run, Audit { doubled: 1 }, day).contains("This run did harm, which is a bug")
 }
@@ -177,7 +170,7 @@ test "through any faults, each safe time and each record to blame is the model's
   plan = plan_file.parse(random_plan(edit rng) + random_faults(edit rng) + mail_fault(edit rng))
   var run = Simulation(plan, seed)
   uses = run_with_model(edit run, 30 * day)
-  report = text(run, Audit.of(run), 30 * day)
+  report = report_of(run, 30 * day)
 
   (lines, safe_lines) = (arrival_lines(report), forwarding_lines(report))
   expect lines.size == plan.sites.size + 1
@@ -207,7 +200,7 @@ test "a safe time that's printed partway through a move turns out to be safe" (s
   for tenths in 0..=10 {
     limit = end * tenths / 10
     partway.run(limit)
-    report = text(partway, Audit.of(partway), limit)
+    report = report_of(partway, limit)
     (arrivals, lines) = (arrival_lines(report), forwarding_lines(report))
     for at, records in records_by_line(plan) {
       if printed_time(arrivals[at]) is some(arrivals_end) {
@@ -288,9 +281,8 @@ test "whichever node is lost for good, each reason that's given is true of the r
   mid_copy = "crash {lost} at={last.move_at + last.copy_time / 2}s"
   fault = if rng.chance(0.3) { mid_copy } else { lasting_fault(edit rng, lost) }
   plan = plan_file.parse(plan_text + fault)
-  var run = Simulation(plan, seed)
-  run.run(day)
-  report = text(run, Audit.of(run), day)
+  run = run_plan(plan, day, seed)
+  report = report_of(run, day)
 
   for id, site in plan.sites {
     has_moved = run.old_machine.is_forwarding(id)
@@ -391,9 +383,8 @@ test "a run ends with just the nodes that are needed and out when it stops" (see
 
   for step in 0..12 {
     for limit in [50 * step, 50 * step + 49] {
-      var run = Simulation(plan_file.parse(plan_text), 1)
-      run.run(limit)
-      report = text(run, Audit.of(run), limit)
+      run = run_text(plan_text, limit)
+      report = report_of(run, limit)
       end = run.shut_down_at else limit
       expected = outage_lines
         .filter(((node, _)) => run.shut_down_at is none or node == "new-machine")
@@ -410,7 +401,7 @@ test "a run ends with just the nodes that are needed and out when it stops" (see
 }
 
 fn missed_lines(run: Simulation, limit: Time) -> List<Text> {
-  lines = text(run, Audit.of(run), limit).lines().map(line => Text(line))
+  lines = report_of(run, limit).lines().map(line => Text(line))
   lines.filter(line => line.starts_with("Missed"))
 }
 
@@ -440,8 +431,7 @@ test "through any faults, I'm told of each missed switch and of no other" (seed:
   drawn = plan_file.parse(random_plan(edit rng) + random_faults(edit rng) + lost)
 
   // A trial run gives times that are often missed or kept by a second.
-  var trial = Simulation(with_switches(drawn, _ => 0), seed)
-  trial.run(day)
+  trial = run_plan(with_switches(drawn, _ => 0), day, seed)
   plan = with_switches(drawn, id => {
     server = drawn.names.records[id].servers[0]
     match trial.coordinator.ledger.confirmed(id, server).switched {
@@ -487,8 +477,7 @@ test "with no loss or outage, no switch is missed if its sites have moved in tim
   var rng = random.new(seed)
   var drawn = faultless_plan(edit rng)
   drawn.network.takes_full_delay = true
-  var trial = Simulation(with_switches(drawn, _ => 0), seed)
-  trial.run(30 * day)
+  trial = run_plan(with_switches(drawn, _ => 0), 30 * day, seed)
 
   // At full delay, the coordinator hears of each move as late as it can.
   var plan = with_switches(drawn, id => {
@@ -497,8 +486,7 @@ test "with no loss or outage, no switch is missed if its sites have moved in tim
   })
 
   plan.network.takes_full_delay = each(true, false)
-  var run = Simulation(plan, seed)
-  run.run(30 * day)
+  run = run_plan(plan, 30 * day, seed)
   expect run.shut_down_at is not none and missed_lines(run, 30 * day) == []
 }
 
@@ -532,8 +520,7 @@ test "just a late shutdown says how late it was, and lists each outage up to the
   }
 
   plan = plan_file.parse(plan_text)
-  var run = Simulation(plan, seed)
-  run.run(day)
+  run = run_plan(plan, day, seed)
   off_at = run.shut_down_at else panic("only an idle server is lost for good")
   var listed = List<Text>()
   for second in 0..=off_at {
@@ -542,10 +529,10 @@ test "just a late shutdown says how late it was, and lists each outage up to the
     }
   }
 
-  usual = after_shutdown(text(run, Audit.of(run), day))
+  usual = after_shutdown(report_of(run, day))
   expect usual.all(line => line == "  The new machine is down or cut off.")
   for late_by in [-60, -1, 0, 1, 61] {
-    report = text(run, Audit.of(run), day, Deadline.of(plan, Time(off_at - late_by)))
+    report = report_of(run, day, Deadline.of(plan, Time(off_at - late_by)))
     expect after_shutdown(report)
       == if late_by > 0 {
         ["  That's {length_text(Time(late_by))} late."] + listed + usual
@@ -562,17 +549,13 @@ test "through any faults, each message is in a new mailbox or is counted after t
   var rng = random.new(seed)
   faults = if rng.chance(0.2) { "" } else { random_faults(edit rng) + mail_fault(edit rng) }
   plan = plan_file.parse(random_plan(edit rng) + faults)
-  var run = Simulation(plan, seed)
-
-  run.run(rng.below(10_000))
-  if run.shut_down_at is none {
-    expect not text(run, Audit.of(run), run.now).contains("senders")
-  }
+  var run = run_plan(plan, rng.below(10_000), seed)
+  if run.shut_down_at is none { expect not report_of(run, run.now).contains("senders") }
 
   run.run(30 * day)
   var missing = Set.of(List.filled_by(run.outside.written, id => Size(id)))
   for site in 0..plan.sites.size { missing.remove_all(Set.of(run.new_machine.mailbox(site))) }
-  told = after_shutdown(text(run, Audit.of(run), 30 * day)).filter(line => line.contains("senders"))
+  told = after_shutdown(report_of(run, 30 * day)).filter(line => line.contains("senders"))
   if missing.is_empty() {
     expect told == []
   } else {

@@ -2,6 +2,7 @@ import random
 import ./audit { Audit }
 import ./plan_file
 import ./random_moves { random_faults, random_plan }
+import ./runs { run_text }
 import ./times { day, hour, minute }
 import ./names
 
@@ -14,13 +15,7 @@ const bakery = """
   site bakery web=bakery.example mail=bakery.example move=3d copy=30m
   """
 
-fn run_plan(text: Str) -> Simulation {
-  var simulation = Simulation(plan_file.parse(text), 1)
-  simulation.run(30 * day)
-  simulation
-}
-
-fn shutdown_with(lines: Str) -> Time? { run_plan("{bakery}\n{lines}").shut_down_at }
+fn shutdown_with(lines: Str) -> Time? { run_text("{bakery}\n{lines}").shut_down_at }
 
 // The copy, a tick to order the switch, the slow server, the short lifetime, and one more tick.
 const after_move = 30 * minute + minute + 2 * hour + 5 * minute + minute
@@ -30,7 +25,7 @@ test "with time to prepare, only the short lifetime follows the switch" {
 }
 
 test "a hurried move waits for the answers from before the lifetime was shortened" {
-  expect run_plan(bakery.replace("move=3d", "move=1h")).shut_down_at == 2 * hour + day + minute
+  expect run_text(bakery.replace("move=3d", "move=1h")).shut_down_at == 2 * hour + day + minute
 }
 
 test "a crash loses the update that a name server was sitting on" {
@@ -43,18 +38,17 @@ test "a crash restarts the old machine's copy, and a cut doesn't" {
 }
 
 test "a name server that's cut off still publishes, though the coordinator doesn't hear" {
-  var simulation = Simulation(plan_file.parse("{bakery}\ncut slow at=1h"), 1)
-  simulation.run(3 * hour)
+  simulation = run_text("{bakery}\ncut slow at=1h", 3 * hour)
   expect simulation.servers[1].stage(0) == :shortened
   expect simulation.coordinator.ledger.confirmed(0, 1).stage() == :original
 }
 
 test "name servers answer lookups while they're cut off, but not while they're down" {
-  cut = run_plan("{bakery}\ncut quick at=0s\ncut slow at=0s").outside
+  cut = run_text("{bakery}\ncut quick at=0s\ncut slow at=0s").outside
   expect cut.visits() > 4000 and cut.pages() == cut.visits()
 
   // Only the first day's visitors can use what's remembered.
-  crashed = run_plan("{bakery}\ncrash quick at=0s\ncrash slow at=0s").outside
+  crashed = run_text("{bakery}\ncrash quick at=0s\ncrash slow at=0s").outside
   expect crashed.visits() > 4000 and 100 < crashed.pages() < 200
 }
 
@@ -65,7 +59,7 @@ test "a name server that missed the shortening gave the long lifetime until its 
 test "a lost confirmation of the short lifetime costs a minute, even if the site has moved" {
   // The slow server shortens it at 02:00, just as it's cut off, and switches it at 03:31.
   hurried = bakery.replace("move=3d", "move=1h")
-  expect run_plan("{hurried}\ncut slow at=2h for=1s").shut_down_at == 2 * hour + day + 2 * minute
+  expect run_text("{hurried}\ncut slow at=2h for=1s").shut_down_at == 2 * hour + day + 2 * minute
 }
 
 test "a name server that never confirms keeps the old machine running" {
@@ -79,7 +73,7 @@ test "the move carries on after any other node's outage" {
 }
 
 test "with no faults, each visitor gets a page and each message reaches the new mailbox" {
-  simulation = run_plan(bakery)
+  simulation = run_text(bakery)
   outside = simulation.outside
   expect outside.visits() > 400 and outside.pages() == outside.visits()
   expect outside.written > 60
@@ -87,15 +81,10 @@ test "with no faults, each visitor gets a page and each message reaches the new 
 }
 
 // The nodes never do harm, so these tests forge messages to see that the audit would notice.
-fn hurried_bakery_at(now: Time) -> Simulation {
-  text = bakery.replace("move=3d", "move=1h").replace("delay=0s", "delay=5m")
-  var simulation = Simulation(plan_file.parse(text), 1)
-  simulation.run(now)
-  simulation
-}
+const hurried_bakery = bakery.replace("move=3d", "move=1h").replace("delay=0s", "delay=5m")
 
 test "the audit notices a shutdown that comes too soon" {
-  var simulation = hurried_bakery_at(10 * hour)
+  var simulation = run_text(hurried_bakery, 10 * hour)
   expect not Audit.of(simulation).found_harm() and simulation.history.sites[0].late_visits.size > 0
 
   simulation.deliver(Envelope { to: :old_machine, message: :shut_down })
@@ -106,14 +95,14 @@ test "the audit notices a shutdown that comes too soon" {
 }
 
 test "the audit notices mail that finds the old machine off" {
-  var simulation = run_plan(bakery)
+  var simulation = run_text(bakery)
   expect not Audit.of(simulation).found_harm()
   simulation.deliver(Envelope { to: :old_machine, message: :mail(0, 9999) })
   expect Audit.of(simulation).stranded == 1
 }
 
 test "the audit notices a lost message, and a visitor who came too early" {
-  var simulation = hurried_bakery_at(0)
+  var simulation = run_text(hurried_bakery, 0)
   simulation.deliver(Envelope { to: :old_machine, message: :mail(0, 99) })
   expect Audit.of(simulation) == Audit { accepted: 1, held: 1 }
 
@@ -123,7 +112,7 @@ test "the audit notices a lost message, and a visitor who came too early" {
 }
 
 fn switched_at(time: Str, lines: Str = "") -> Simulation {
-  run_plan(bakery.replace("on=quick,slow", "on=quick,slow switch={time}") + "\n{lines}")
+  run_text(bakery.replace("on=quick,slow", "on=quick,slow switch={time}") + "\n{lines}")
 }
 
 // The slow server, the short lifetime, and one more tick.

@@ -1,4 +1,4 @@
-import ./plan_file
+import ./runs { outlooks_of, run_text }
 import ./times { day, hour }
 
 const text = """
@@ -15,9 +15,8 @@ const text = """
   """
 
 fn lines_at(limit: Time, plan_text: Str) -> List<Text> {
-  var run = Simulation(plan_file.parse(plan_text), 1)
-  run.run(limit)
-  outlooks = run.coordinator.ledger.outlooks(run.coordinator.plan.names)
+  run = run_text(plan_text, limit)
+  outlooks = outlooks_of(run)
   events(run, 0, outlooks, limit).map(event => "{times.time_text(event.at)} {event.text}")
 }
 
@@ -45,8 +44,7 @@ test "late arrivals are counted from the handover" {
 }
 
 test "the handover is dated by when it happened, however often it's reported" {
-  var run = Simulation(plan_file.parse("{text}\ncut coordinator at=2h5m for=1h"), 1)
-  run.run(4 * hour)
+  run = run_text("{text}\ncut coordinator at=2h5m for=1h", 4 * hour)
   expect run.coordinator.moved.get(0) == 3 * hour + 300
   expect move_events(run, 0).map(event => event.at) == [2 * hour, 2 * hour + 600]
 }
