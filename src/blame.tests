@@ -1,9 +1,8 @@
 import random
 import ./coordinator { prepared, shared_hosting }
-import ./names { Names, Record }
 import ./plan { Plan }
 import ./plan_file
-import ./random_moves { random_plan, records_used }
+import ./random_moves { random_plan, records_used, with_switches }
 import ./runs { outlooks_of, run_plan }
 import ./times { Seconds, Time, day, hour }
 
@@ -127,22 +126,20 @@ test "a switch= only counts in the blame if all of its sites are planned before 
 
   // There are few times, so moves and switches often tie.
   for edit site in plan.sites { site.move_at = Seconds(hour * rng.below(4)) }
-  var agreed = List<Record>(), possible = List<Record>()
-  for id, record in plan.names.records {
-    switch_at =
-      Seconds(if record.kind is :address { hour * rng.below(5) + rng.below(2) } else { 0 })
+  agreed = with_switches(plan, _ => hour * rng.below(5) + rng.below(2))
+  possible = with_switches(plan, id => {
+    switch_at = agreed.names.records[id].switch_at
     sites = plan.sites.filter(site => records_used(plan, site).has(id))
-    can_be_kept = sites.all(site => site.move_at < switch_at)
-    agreed.push(Record { ..record, switch_at })
-    possible.push(Record { ..record, switch_at: if can_be_kept { switch_at } else { 0 } })
-  }
+    if sites.all(site => site.move_at < switch_at) { switch_at } else { 0 }
+  })
 
   for hours in 0..5 {
     limit = Time(hour * hours + rng.below(2) * rng.below(hour))
-    blame = blame_in(Plan { ..plan, names: Names { records: agreed } }, limit)
-    expect blame == blame_in(Plan { ..plan, names: Names { records: possible } }, limit)
+    blame = blame_in(agreed, limit)
+    expect blame == blame_in(possible, limit)
 
-    blamed = possible.first_where(record => record.name == blame.record) else panic("it's declared")
+    blamed = possible.names.records.first_where(record => record.name == blame.record)
+      else panic("it's declared")
     expect (blame.reasons == ["Its switch is planned for {time_text(blamed.switch_at)}."])
       == (limit < blamed.switch_at)
   }

@@ -36,6 +36,20 @@ pub fn random_plan(edit rng: random.Rng) -> Text {
   text
 }
 
+// Gives each address the `switch=` that `agreed` chooses.
+pub fn with_switches(plan: Plan, agreed: fn(RecordId) -> Int) -> Plan {
+  records = List.filled_by(plan.names.records.size, id => {
+    record = plan.names.records[id]
+    if record.kind is :address {
+      Record { ..record, switch_at: Seconds(agreed(id)) }
+    } else {
+      record
+    }
+  })
+
+  Plan { ..plan, names: Names { records } }
+}
+
 pub const nodes: List<Text> = ["ns0", "ns1", "ns2", "coordinator", "old-machine", "new-machine"]
 
 // A bad network, and outages of any node that all end.

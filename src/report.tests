@@ -1,15 +1,15 @@
 // The safe times that are printed are what an owner acts on, so these tests read the text itself.
 
 import random
-import ./names { Names, Record, RecordId }
+import ./names { RecordId }
 import ./plan { Plan }
 import ./plan_file
 import ./random_moves {
   LastUses, faultless_plan, lasting_fault, latest, mail_fault, nodes, random_faults, random_plan,
-  records_used, run_with_model,
+  records_used, run_with_model, with_switches,
 }
 import ./runs { printed, report_of, run_plan, run_text }
-import ./times { Seconds, day, hour, length_text }
+import ./times { day, hour, length_text }
 
 // Each site is held up by a different name, and `spare`, which none uses, outlasts them all. Every
 // lifetime is shortened at 00:01:00, and the three sites' addresses are switched within the hour.
@@ -408,20 +408,6 @@ fn missed_lines(run: Simulation, limit: Time) -> List<Text> {
 // How long after `switch=` the server has to confirm it.
 fn grace(plan: Plan, server: Size) -> Time {
   plan.servers[server].lag + 120 + 2 * plan.network.delay
-}
-
-// Gives each address the `switch=` that `agreed` chooses.
-fn with_switches(plan: Plan, agreed: fn(RecordId) -> Int) -> Plan {
-  records = List.filled_by(plan.names.records.size, id => {
-    record = plan.names.records[id]
-    if record.kind is :address {
-      Record { ..record, switch_at: Seconds(agreed(id)) }
-    } else {
-      record
-    }
-  })
-
-  Plan { ..plan, names: Names { records } }
 }
 
 test "through any faults, I'm told of each missed switch and of no other" (seed: u64) {

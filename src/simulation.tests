@@ -1,10 +1,9 @@
 import random
 import ./audit { Audit }
 import ./plan_file
-import ./random_moves { random_faults, random_plan }
+import ./random_moves { random_faults, random_plan, with_switches }
 import ./runs { run_text }
 import ./times { day, hour, minute }
-import ./names
 
 // With no delay on the network, the times can be worked out by hand.
 const bakery = """
@@ -143,13 +142,12 @@ test "through any faults, no server switches an address before its time, and all
 ) {
   set_time_limit(120s)
   var rng = random.new(seed)
-  var plan = plan_file.parse(random_plan(edit rng) + random_faults(edit rng))
+  drawn = plan_file.parse(random_plan(edit rng) + random_faults(edit rng))
 
   // A random plan's first name is an address.
-  agreed = times.Seconds(rng.below(40_000))
-  var records = copy plan.names.records
-  records[0].switch_at = agreed
-  plan.names = names.Names { records }
+  agreed = rng.below(40_000)
+  records = drawn.names.records
+  plan = with_switches(drawn, id => if id == 0 { agreed } else { records[id].switch_at })
 
   var simulation = Simulation(plan, seed)
   while simulation.step(30 * day) {
