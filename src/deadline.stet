@@ -20,6 +20,11 @@ pub fn Deadline.of(plan: Plan, off_by: Time) -> Deadline? {
   Deadline { off_by, cutoff: try Time.of(off_by - margin(plan)) }
 }
 
+// How long after the deadline a shutdown at `off_at` is, or none if it's in time.
+pub fn Deadline.missed_by(self, off_at: Time) -> Time? {
+  if off_at > @off_by { off_at - @off_by } else { none }
+}
+
 // The time to allow after the last arrival: a trip each way to pass its mail on, the wait for the
 // coordinator's next order, and that order's trip.
 pub fn margin(plan: Plan) -> Time { minute + 3 * plan.network.delay }

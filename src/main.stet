@@ -65,7 +65,7 @@ fn main() -> u8 {
   Console.print(report.text(run, audit, limit, due).trim_end())
   if audit.found_harm() { return 3 }
   off_at = run.shut_down_at else return 1
-  if due is some(by) and off_at > by.off_by { 4 } else { 0 }
+  if due?.missed_by(off_at) is none { 0 } else { 4 }
 }
 
 fn refuse(file: cli.File, bad: BadPlan) -> u8 {

@@ -5,10 +5,10 @@ import ./forecast { time_to_confirm }
 import ./names { Record, RecordId }
 import ./plan { Plan, Server }
 import ./simulation { tick_length }
-import ./times { Time, minute }
+import ./times { Time, minute, time_text }
 
 // Returns the addresses whose switches had been missed when the run stopped, at `end`.
-pub fn of(coordinator: Coordinator, end: Time) -> List<RecordId> {
+fn of(coordinator: Coordinator, end: Time) -> List<RecordId> {
   // It has each one that a server didn't confirm in time, and no other, in the plan's order.
   claim every id: RecordId { result.has(id) == is_missed(coordinator, id, end) }
   claim result.is_sorted()
@@ -50,4 +50,22 @@ fn last_second(plan: Plan, address: Record, server: Server) -> Time {
   claim address.switch_at + tick_length + time_to_confirm(plan, server) <= result
 
   address.switch_at + server.lag + 2 * minute + 2 * plan.network.delay
+}
+
+// The report's line for each of the missed switches.
+pub fn text(coordinator: Coordinator, end: Time) -> Text {
+  of(coordinator, end).map(id => "{line(coordinator, id)}\n").join("")
+}
+
+fn line(coordinator: Coordinator, id: RecordId) -> Text {
+  record = coordinator.plan.names.records[id]
+  agreed = "Missed switch: {record.name} was agreed for {time_text(record.switch_at)}"
+  var last: Time = 0
+  for server in record.servers {
+    at = coordinator.ledger.confirmed(id, server).switched
+      else return "{agreed}, and isn't confirmed yet."
+    last = max(last, at)
+  }
+
+  "{agreed}, and confirmed at {time_text(last)}."
 }

@@ -131,7 +131,7 @@ test "the totals tell delivered mail from accepted mail, and pages from visits" 
   run = run_text(lossy, hour)
   (network, outside) = (run.network, run.outside)
   expect network.lost > 0 and outside.pages() < outside.visits()
-  expect totals(run, Audit { accepted: 5, delivered: 3, held: 2 }, hour).lines() == [
+  expect totals(run, Audit { accepted: 5, delivered: 3, held: 2 }).lines() == [
     "Network: {network.sent} sent, {network.lost} lost, 0 repeated.",
     "Visits: {outside.visits()} made, {outside.pages()} pages received.",
     "Mail: {outside.written} written, 5 accepted, 3 delivered once on the new machine, 2 still on the old one.",

@@ -1,21 +1,20 @@
 // One site's timeline. A name server's steps are dated by when the coordinator heard of them.
 
+import ./events { Event, outage_events }
 import ./ledger { Outlook }
-import ./messages { Node, SiteId }
+import ./messages { SiteId }
 import ./names { RecordId }
-import ./plan { Outage, Plan }
 import ./simulation { Simulation }
-import ./times { Time, length_text, time_text }
-
-pub data Event { at: Time, text: Text }
-
-pub fn Event.line(self) -> Text { "{time_text(@at)}  {@text}" }
+import ./times { Time, length_text }
 
 // Returns what has happened by `end`, and what's known to follow, in order.
-pub fn events(run: Simulation, site: SiteId, outlooks: [Outlook], end: Time) -> List<Event> {
+pub fn of_site(run: Simulation, site: SiteId, outlooks: [Outlook], end: Time) -> List<Event> {
   plan = run.coordinator.plan
   records = plan.records_of(plan.sites[site])
-  all = outage_events(plan, records, end)
+
+  // A name server's outages only concern the sites whose records it publishes.
+  servers = Set.of(records.flat_map(id => plan.names.records[id].servers))
+  all = outage_events(plan, end, node => node is not :name_server(id) or servers.has(id))
     + move_events(run, site)
     + records.flat_map(id => record_events(run, id, outlooks[id], end))
 
@@ -67,36 +66,4 @@ fn record_events(run: Simulation, id: RecordId, outlook: Outlook, end: Time) -> 
   }
 
   events
-}
-
-// The outages of the machines, the coordinator and these records' name servers.
-fn outage_events(plan: Plan, records: [RecordId], end: Time) -> List<Event> {
-  servers = Set.of(records.flat_map(id => plan.names.records[id].servers))
-  plan.outages
-    .filter(outage => outage.at <= end and (outage.node is not :name_server(id) or servers.has(id)))
-    .map(outage => outage_event(plan, outage))
-}
-
-// Returns the outages of all the nodes that began by `end`, in order. Ties keep the plan's order.
-pub fn all_outages(plan: Plan, end: Time) -> List<Event> {
-  plan.outages
-    .filter(outage => outage.at <= end)
-    .map(outage => outage_event(plan, outage))
-    .sorted_by(event => event.at)
-}
-
-fn outage_event(plan: Plan, outage: Outage) -> Event {
-  verb = if outage.fault is :crash { "crashes" } else { "is cut off" }
-  length = if outage.length is some(seconds) { length_text(seconds) } else { "good" }
-  Event { at: outage.at, text: "{node_name(plan, outage.node)} {verb}, for {length}" }
-}
-
-fn node_name(plan: Plan, node: Node) -> Str {
-  match node {
-    :coordinator => "the coordinator"
-    :name_server(id) => plan.servers[id].name
-    :old_machine => "the old machine"
-    :new_machine => "the new machine"
-    :outside => "the outside world"
-  }
 }

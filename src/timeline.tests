@@ -17,7 +17,7 @@ const text = """
 fn lines_at(limit: Time, plan_text: Str) -> List<Text> {
   run = run_text(plan_text, limit)
   outlooks = outlooks_of(run)
-  events(run, 0, outlooks, limit).map(event => "{times.time_text(event.at)} {event.text}")
+  of_site(run, 0, outlooks, limit).map(event => "{times.time_text(event.at)} {event.text}")
 }
 
 test "a timeline has the site's own events in order, and the expiry to come" {
