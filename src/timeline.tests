@@ -1,4 +1,4 @@
-import ./runs { outlooks_of, run_text }
+import ./runs { outlooks_of, printed, run_text }
 import ./times { day, hour }
 
 const text = """
@@ -47,4 +47,42 @@ test "the handover is dated by when it happened, however often it's reported" {
   run = run_text("{text}\ncut coordinator at=2h5m for=1h", 4 * hour)
   expect run.coordinator.moved.get(0) == 3 * hour + 300
   expect move_events(run, 0).map(event => event.at) == [2 * hour, 2 * hour + 600]
+}
+
+test "each site's timeline has its own move, and each server of each of its records" {
+  plan_text = """
+    network delay=0s
+    traffic visit-every=1000d mail-every=1000d
+    name-server quick
+    name-server slow lag=30m
+    address a lifetime=1m on=quick
+    address b lifetime=2h on=quick,slow
+    address c lifetime=1h on=quick
+    site first web=a move=10m
+    site second web=b mail=c move=20m copy=5m
+    """
+
+  expect printed(plan_text, day).cut_text("Network").0 == """
+    first
+      day 0 00:10:00  copying begins
+      day 0 00:20:00  the site is on the new machine, and forwarding begins
+      day 0 00:22:00  quick confirms that a is switched
+      day 0 00:23:00  the last old answer for a expires
+      Forwarding can safely stop at day 0 00:23:01, because of a.
+
+    second
+      day 0 00:01:00  quick confirms that b is shortened from 2h to 5m
+      day 0 00:01:00  quick confirms that c is shortened from 1h to 5m
+      day 0 00:20:00  copying begins
+      day 0 00:25:00  the site is on the new machine, and forwarding begins
+      day 0 00:27:00  quick confirms that b is switched
+      day 0 00:27:00  quick confirms that c is switched
+      day 0 00:30:00  slow confirms that b is shortened from 2h to 5m
+      day 0 00:56:00  slow confirms that b is switched
+      day 0 01:01:00  the last old answer for c expires
+      day 0 02:30:00  the last old answer for b expires
+      Forwarding can safely stop at day 0 02:30:01, because of b.
+
+
+    """
 }
