@@ -2,7 +2,9 @@
 
 import random
 import ./plan_file
-import ./random_moves { lasting_fault, mail_fault, nodes, random_faults, random_plan }
+import ./random_moves {
+  arrivals_ends, lasting_fault, latest, mail_fault, nodes, random_faults, random_plan,
+}
 import ./runs { report_of, run_plan, run_text }
 import ./times { day }
 
@@ -13,20 +15,10 @@ const outage_lines: List<(Text, Text)> = [
   ("coordinator", "  The coordinator is down or cut off."),
 ]
 
-test "whichever node is lost for good, each reason that's given is true of the run" (seed: u64) {
-  set_time_limit(120s)
-  var rng = random.new(seed)
-  lost = each(nodes)
-  plan_text = random_plan(edit rng)
-
-  // A random time would seldom fall in the middle of the last site's copy.
-  last = plan_file.parse(plan_text).sites.max_by(site => site.move_at) else panic("there are three")
-  mid_copy = "crash {lost} at={last.move_at + last.copy_time / 2}s"
-  fault = if rng.chance(0.3) { mid_copy } else { lasting_fault(edit rng, lost) }
-  plan = plan_file.parse(plan_text + fault)
-  run = run_plan(plan, day, seed)
+// The run lasted a day, and its only outage is of the node that's `lost`.
+fn expect_true_reasons(run: Simulation, lost: Str) {
+  plan = run.coordinator.plan
   report = report_of(run, day)
-
   for id, site in plan.sites {
     has_moved = run.old_machine.is_forwarding(id)
     if report.contains("until {site.name} has moved") { expect not has_moved }
@@ -42,6 +34,31 @@ test "whichever node is lost for good, each reason that's given is true of the r
       run.shut_down_at is not some(at) or (node == "new-machine" and plan.outages[0].at <= at)
     expect report.lines().has(line) == (lost == node and is_told)
   }
+}
+
+test "whichever node is lost for good, each reason that's given is true of the run" (seed: u64) {
+  set_time_limit(120s)
+  var rng = random.new(seed)
+  lost = each(nodes)
+  plan_text = random_plan(edit rng)
+
+  // A random time would seldom fall in the middle of the last site's copy.
+  last = plan_file.parse(plan_text).sites.max_by(site => site.move_at) else panic("there are three")
+  mid_copy = "crash {lost} at={last.move_at + last.copy_time / 2}s"
+  fault = if rng.chance(0.3) { mid_copy } else { lasting_fault(edit rng, lost) }
+  expect_true_reasons(run_plan(plan_file.parse(plan_text + fault), day, seed), lost)
+}
+
+// Nor would a random time often fall after the last confirmation and before the shutdown.
+test "of nodes that are lost as arrivals end, only the coordinator is waited for" (seed: u64) {
+  set_time_limit(120s)
+  var rng = random.new(seed)
+  lost = each(nodes)
+  plan_text = random_plan(edit rng)
+  end = latest(arrivals_ends(run_plan(plan_file.parse(plan_text), day, seed)))
+  run = run_plan(plan_file.parse("{plan_text}crash {lost} at={end}s"), day, seed)
+  expect_true_reasons(run, lost)
+  expect report_of(run, day).contains("waiting for the coordinator") == (lost == "coordinator")
 }
 
 // With no faults, the old machine is off at 00:04:00.
