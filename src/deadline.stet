@@ -4,7 +4,7 @@ import ./coordinator { Coordinator }
 import ./ledger { Outlook }
 import ./names { RecordId }
 import ./plan { Plan }
-import ./times { Time, minute }
+import ./times { Time, minute, turn_length }
 
 pub data Deadline {
   off_by: Time,
@@ -26,8 +26,8 @@ pub fn Deadline.missed_by(self, off_at: Time) -> Time? {
 }
 
 // The time to allow after the last arrival: a trip each way to pass its mail on, the wait for the
-// coordinator's next order, and that order's trip.
-pub fn margin(plan: Plan) -> Time { minute + 3 * plan.network.delay }
+// coordinator's next turn, and its order's trip.
+pub fn margin(plan: Plan) -> Time { turn_length + 3 * plan.network.delay }
 
 // Returns the addresses and flat aliases whose late arrivals end after the cutoff, by what's been
 // confirmed. Those with no end yet come first, and then the latest. `outlooks` has those of all the

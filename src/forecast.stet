@@ -8,8 +8,7 @@
 import ./ledger { Ledger, could_last, is_confirmed_before }
 import ./names { Record, RecordId }
 import ./plan { Plan, Server, Site }
-import ./simulation { tick_length }
-import ./times { Time }
+import ./times { Time, turn_length }
 
 pub type Forecast {
   pub readonly plan: Plan,
@@ -55,7 +54,7 @@ pub spec fn Forecast.arrivals_end(self, id: RecordId, ordered: Int) -> Int {
 // When the switch of the name's address is ordered, if its sites are ready at `ready`.
 pub spec fn Forecast.order_time(self, id: RecordId, ready: Int) -> Int {
   address = @plan.names.records.get(@plan.names.address_of(id)) else return ready
-  max(ready, address.switch_at.ceil_div(tick_length) * tick_length)
+  max(ready, address.switch_at.ceil_div(turn_length) * turn_length)
 }
 
 pub spec fn Forecast.end_if_ready(self, id: RecordId, ready: Int) -> Int {
@@ -83,10 +82,10 @@ pub fn Forecast.new(take plan: Plan) -> Forecast {
 
 // From one tick to the first that can act on something which takes `wait`. Even a message that
 // takes no time arrives after the tick that sent it.
-fn next_tick(wait: Time) -> Time { max(wait, 1).round_up(tick_length) }
+fn next_tick(wait: Time) -> Time { max(wait, 1).round_up(turn_length) }
 
 // The first tick at which the address's `switch=` lets its switch be ordered.
-pub fn earliest_order(address: Record) -> Time { Time(address.switch_at).round_up(tick_length) }
+pub fn earliest_order(address: Record) -> Time { Time(address.switch_at).round_up(turn_length) }
 
 // From the tick that asks for a move to the first that could order the switch. The request has one
 // trip before the copy. After it come the transfer, the new machine's receipt, and word of the

@@ -6,7 +6,7 @@ import ./forecast { Ending, Forecast, earliest_order, time_to_order }
 import ./messages { SiteId }
 import ./names { RecordId }
 import ./plan { Plan, Site }
-import ./times { Seconds, Time, minute }
+import ./times { Seconds, Time, minute, turn_length }
 
 pub data LatestMove {
   site: SiteId,
@@ -154,7 +154,7 @@ fn latest_move(ahead: Forecast, site: Site, orders: [Int]) -> Time? {
   if addresses.any(id => earliest_order(ahead.plan.names.records[id]) > orders[id]) { return none }
 
   order = addresses.map(id => orders[id]).min() else panic("each site has a name")
-  Time.of((order - time_to_order(ahead.plan, site)).floor_div(minute) * minute)
+  Time.of((order - time_to_order(ahead.plan, site)).floor_div(turn_length) * turn_length)
 }
 
 fn last_name(ahead: Forecast, site: Site, last_names: [Ending]) -> Ending {

@@ -4,8 +4,7 @@ import ./coordinator { Coordinator }
 import ./forecast { time_to_confirm }
 import ./names { Record, RecordId }
 import ./plan { Plan, Server }
-import ./simulation { tick_length }
-import ./times { Time, minute, time_text }
+import ./times { Time, time_text, turn_length }
 
 // Returns the addresses whose switches had been missed when the run stopped, at `end`.
 fn of(coordinator: Coordinator, end: Time) -> List<RecordId> {
@@ -28,7 +27,7 @@ fn of(coordinator: Coordinator, end: Time) -> List<RecordId> {
       }
     })
 
-    if record.switch_at > 0 and is_late { missed.push(id) }
+    if record.has_agreed_time() and is_late { missed.push(id) }
   }
 
   missed
@@ -47,9 +46,10 @@ spec fn is_missed(coordinator: Coordinator, id: RecordId, end: Time) -> Bool {
 // The last time at which this server's confirmation of the switch is in time.
 fn last_second(plan: Plan, address: Record, server: Server) -> Time {
   // Nobody is blamed for a switch that's ordered at the next tick, and keeps the forecast's pace.
-  claim address.switch_at + tick_length + time_to_confirm(plan, server) <= result
+  claim address.switch_at + turn_length + time_to_confirm(plan, server) <= result
 
-  address.switch_at + server.lag + 2 * minute + 2 * plan.network.delay
+  // The coordinator and the server may each wait for a turn, and there's a trip each way.
+  address.switch_at + server.lag + 2 * turn_length + 2 * plan.network.delay
 }
 
 // The report's line for each of the missed switches.

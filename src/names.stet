@@ -38,6 +38,10 @@ pub fn Record.target(self) -> RecordId? {
   }
 }
 
+// Whether a time was agreed for its switch. Zero means that none was, so `switch=0s` is the same as
+// no `switch=`.
+pub fn Record.has_agreed_time(self) -> Bool { @switch_at > 0 }
+
 // Whether the time that was agreed for its switch is still to come.
 pub fn Record.awaits_switch_time(self, now: Time) -> Bool { now < @switch_at }
 

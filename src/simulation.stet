@@ -11,10 +11,7 @@ import ./old_machine { OldMachine }
 import ./outages { Outages }
 import ./outside { Outside }
 import ./plan { Plan }
-import ./times { Time }
-
-// How often each node looks for work that's due, and repeats what hasn't been confirmed.
-pub const tick_length = times.minute
+import ./times { Time, turn_length }
 
 pub type Simulation {
   pub readonly coordinator: Coordinator,
@@ -77,7 +74,7 @@ fn Simulation.advance(edit self, now: Time) {
 }
 
 fn Simulation.tick(edit self) {
-  @next_tick += tick_length
+  @next_tick += turn_length
   if @outages.is_up(:coordinator) { @send(:coordinator, @coordinator.tick(@now)) }
   if @outages.is_up(:old_machine) { @send(:old_machine, @old_machine.tick(@now)) }
   for id in 0..@servers.size {

@@ -15,6 +15,10 @@ pub const minute = 60
 pub const hour = 60 * minute
 pub const day = 24 * hour
 
+// Each node takes a turn this often, from the start of the move. At a turn, it does what's due and
+// repeats what hasn't been confirmed.
+pub const turn_length = minute
+
 // Reads a length such as 90s, 1h30m or 2d. It has to be a whole number of seconds.
 pub fn parse(text: Str) -> Seconds? {
   length = try time.parse_duration(text)
