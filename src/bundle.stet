@@ -1,4 +1,4 @@
-// The mail in a transfer. The old machine sends all that it holds at each tick, which may be a
+// The mail in a transfer. The old machine sends all that it holds at each turn, which may be a
 // year's worth, so copying a bundle or adding to it takes the same time whatever its size.
 
 import ./messages { MailId }

@@ -1,4 +1,4 @@
-// The node that runs the move. All that it knows is on disk, and at each tick it asks again for
+// The node that runs the move. All that it knows is on disk, and at each turn it asks again for
 // whatever hasn't been confirmed, so a crash or a lost message only costs time.
 
 import ./ledger { Confirmed, Ledger, Outlook }
@@ -119,7 +119,7 @@ pub spec fn is_entered(
     and entry.switched == if switches { was.switched else now } else { was.switched }
 }
 
-pub fn Coordinator.tick(self, now: Time) -> List<Envelope> {
+pub fn Coordinator.take_turn(self, now: Time) -> List<Envelope> {
   // It orders the shutdown as soon as it's safe, and no sooner.
   claim result.any(envelope => envelope.message is :shut_down) == @is_safe_to_shut_down(now)
   claim every envelope in result {

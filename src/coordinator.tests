@@ -23,7 +23,7 @@ fn versions(stage: Stage, records: [RecordId]) -> List<Version> {
 }
 
 fn orders(coordinator: Coordinator, now: Time) -> List<Message> {
-  coordinator.tick(now).map(envelope => envelope.message)
+  coordinator.take_turn(now).map(envelope => envelope.message)
 }
 
 // Has had every lifetime shortened at time 50.

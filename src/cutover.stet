@@ -64,9 +64,9 @@ pub fn Cutover.reach_server(edit self, id: ServerId, message: Message) {
   @dns.reach_server(id, message)
 }
 
-pub fn Cutover.tick_coordinator(edit self) { @dns.tick_coordinator() }
-pub fn Cutover.tick_server(edit self, id: ServerId) { @dns.tick_server(id) }
-pub fn Cutover.tick_old(edit self) { @machines.tick_old(@dns.now) }
+pub fn Cutover.coordinator_turn(edit self) { @dns.coordinator_turn() }
+pub fn Cutover.server_turn(edit self, id: ServerId) { @dns.server_turn(id) }
+pub fn Cutover.old_machine_turn(edit self) { @machines.old_machine_turn(@dns.now) }
 
 pub fn Cutover.crash_server(edit self, id: ServerId) { @dns.crash_server(id) }
 pub fn Cutover.crash_old(edit self) { @machines.crash_old() }

@@ -9,9 +9,9 @@ type Step =
   | look_up
   | mail(Site, Mail)
   | arrive(u8)  // Something that was sent earlier arrives, perhaps again.
-  | tick_coordinator
-  | tick_server
-  | tick_old
+  | coordinator_turn
+  | server_turn
+  | old_machine_turn
   | crash_server
   | crash_old
 
@@ -36,9 +36,9 @@ fn Cutover.arrive(edit self, envelope: Envelope) {
 // Lets each node do what's due, on a network that works.
 fn Cutover.take_turns(edit self) {
   var next_dns = @dns.sent.size, next_machines = @machines.sent.size
-  @tick_coordinator()
-  @tick_server(0)
-  @tick_old()
+  @coordinator_turn()
+  @server_turn(0)
+  @old_machine_turn()
   while next_dns < @dns.sent.size {
     @arrive(@dns.sent[next_dns])
     next_dns += 1
@@ -64,9 +64,9 @@ test "after any muddle, a working network gets the new address out and the old m
         sent = cutover.dns.sent + cutover.machines.sent
         if not sent.is_empty() { cutover.arrive(sent[Int(at) % sent.size]) }
       }
-      :tick_coordinator => cutover.tick_coordinator()
-      :tick_server => cutover.tick_server(0)
-      :tick_old => cutover.tick_old()
+      :coordinator_turn => cutover.coordinator_turn()
+      :server_turn => cutover.server_turn(0)
+      :old_machine_turn => cutover.old_machine_turn()
       :crash_server => cutover.crash_server(0)
       :crash_old => cutover.crash_old()
     }

@@ -1,8 +1,8 @@
 // Works out when late arrivals end from the plan alone, with no run. It supposes that every message
 // takes the full delay, that none is lost, and that no node is out.
 //
-// All lifetimes are shortened at the start. So a name's end only depends on the tick at which the
-// coordinator orders the switch of the address that it leads to. That's the tick at which the
+// All lifetimes are shortened at the start. So a name's end only depends on the turn at which the
+// coordinator orders the switch of the address that it leads to. That's the turn at which the
 // address's sites are `ready` for it, unless its `switch=` is later.
 
 import ./ledger { Ledger, could_last, is_confirmed_before }
@@ -80,23 +80,23 @@ pub fn Forecast.new(take plan: Plan) -> Forecast {
   Forecast { plan, waits, addresses }
 }
 
-// From one tick to the first that can act on something which takes `wait`. Even a message that
-// takes no time arrives after the tick that sent it.
-fn next_tick(wait: Time) -> Time { max(wait, 1).round_up(turn_length) }
+// From one turn to the first that can act on something which takes `wait`. Even a message that
+// takes no time arrives after the turn that sent it.
+fn next_turn(wait: Time) -> Time { max(wait, 1).round_up(turn_length) }
 
-// The first tick at which the address's `switch=` lets its switch be ordered.
+// The first turn at which the address's `switch=` lets its switch be ordered.
 pub fn earliest_order(address: Record) -> Time { Time(address.switch_at).round_up(turn_length) }
 
-// From the tick that asks for a move to the first that could order the switch. The request has one
+// From the turn that asks for a move to the first that could order the switch. The request has one
 // trip before the copy. After it come the transfer, the new machine's receipt, and word of the
 // move.
 pub fn time_to_order(plan: Plan, site: Site) -> Time {
-  next_tick(plan.network.delay + site.copy_time) + next_tick(3 * plan.network.delay)
+  next_turn(plan.network.delay + site.copy_time) + next_turn(3 * plan.network.delay)
 }
 
-// From the tick that asks for an update until the coordinator hears that it's published.
+// From the turn that asks for an update until the coordinator hears that it's published.
 pub fn time_to_confirm(plan: Plan, server: Server) -> Time {
-  next_tick(plan.network.delay + server.lag) + plan.network.delay
+  next_turn(plan.network.delay + server.lag) + plan.network.delay
 }
 
 // Returns when late arrivals end for each record, if its address's sites are ready at `ready`.

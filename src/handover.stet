@@ -45,5 +45,5 @@ pub fn Handover.reach_old(edit self, message: Message, now: Time) {
 }
 
 pub fn Handover.reach_new(edit self, message: Message) { @sent += @destination.receive(message) }
-pub fn Handover.tick_old(edit self, now: Time) { @sent += @source.tick(now) }
+pub fn Handover.old_machine_turn(edit self, now: Time) { @sent += @source.take_turn(now) }
 pub fn Handover.crash_old(edit self) { @source.crash() }

@@ -6,7 +6,7 @@ type Step =
   | mail_new(Site, Mail)
   | move(Site)
   | arrive(u8)  // Something that was sent earlier arrives, perhaps again.
-  | tick
+  | turn
   | crash
   | shut_down
 
@@ -28,7 +28,7 @@ test "after any muddle, a working network finishes the move with each accepted m
       :arrive(at) => if not handover.sent.is_empty() {
         handover.arrive(handover.sent[Int(at) % handover.sent.size])
       }
-      :tick => handover.tick_old(0)
+      :turn => handover.old_machine_turn(0)
       :crash => handover.crash_old()
       :shut_down => handover.reach_old(:shut_down, 0)
     }
@@ -36,7 +36,7 @@ test "after any muddle, a working network finishes the move with each accepted m
 
   var next = handover.sent.size
   for site in 0..2 { handover.reach_old(:move(site), 0) }
-  handover.tick_old(0)
+  handover.old_machine_turn(0)
   while next < handover.sent.size {
     handover.arrive(handover.sent[next])
     next += 1

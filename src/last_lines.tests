@@ -76,7 +76,7 @@ test "a run ends with just the nodes that are needed and out when it stops" (see
   var rng = random.new(seed)
   var plan_text = Text(quick_move), spans = List<(Text, Int, Int)>()
 
-  // There are few times, so outages often overlap, touch or take no time. Most fall between ticks.
+  // There are few times, so outages often overlap, touch or take no time. Most fall between turns.
   for _ in 0..rng.below(8) {
     node = if rng.chance(0.1) { "ns" } else { outage_lines[rng.below(3)].0 }
     (at, length) = (50 * rng.below(8), 50 * rng.below(5))

@@ -20,7 +20,7 @@ pub spec fn waits_for(plan: Plan, name: RecordId, site: Site) -> Bool {
 }
 
 // With this `move=`, late arrivals end by the cutoff for every name that waits for the site. A move
-// is asked for at the first tick that's no earlier.
+// is asked for at the first turn that's no earlier.
 pub spec fn makes_cutoff(ahead: Forecast, site: Site, move_at: Int, cutoff: Int) -> Bool {
   all_in_time(
     ahead,

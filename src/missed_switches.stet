@@ -45,7 +45,7 @@ spec fn is_missed(coordinator: Coordinator, id: RecordId, end: Time) -> Bool {
 
 // The last time at which this server's confirmation of the switch is in time.
 fn last_second(plan: Plan, address: Record, server: Server) -> Time {
-  // Nobody is blamed for a switch that's ordered at the next tick, and keeps the forecast's pace.
+  // Nobody is blamed for a switch that's ordered at the next turn, and keeps the forecast's pace.
   claim address.switch_at + turn_length + time_to_confirm(plan, server) <= result
 
   // The coordinator and the server may each wait for a turn, and there's a trip each way.

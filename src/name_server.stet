@@ -70,7 +70,7 @@ pub fn NameServer.receive(edit self, message: Message, now: Time) -> List<Envelo
   confirmation(@id, versions.filter(version => @has_published(version)))
 }
 
-pub fn NameServer.tick(edit self, now: Time) -> List<Envelope> {
+pub fn NameServer.take_turn(edit self, now: Time) -> List<Envelope> {
   // It only confirms what it has published.
   claim @is_truthful(result)
 

@@ -9,18 +9,18 @@ test "an update is published and confirmed after the lag, which a repeat doesn't
   var server = NameServer(7, 100)
   expect server.receive(:update([shorten]), 10) == []
   expect server.receive(:update([shorten]), 70) == []
-  expect server.tick(109) == [] and server.stage(3) == :original
-  expect server.tick(110) == confirms(shorten) and server.stage(3) == :shortened
-  expect server.tick(999) == [] and server.stage(2) == :original
+  expect server.take_turn(109) == [] and server.stage(3) == :original
+  expect server.take_turn(110) == confirms(shorten) and server.stage(3) == :shortened
+  expect server.take_turn(999) == [] and server.stage(2) == :original
 }
 
 test "a crash loses the waiting updates, and keeps the published ones" {
   var server = NameServer(7, 100)
   _ = server.receive(:update([shorten]), 0)
   _ = server.receive(:update([switch]), 50)
-  _ = server.tick(100)
+  _ = server.take_turn(100)
   server.crash()
-  expect server.tick(999) == [] and server.stage(3) == :shortened
+  expect server.take_turn(999) == [] and server.stage(3) == :shortened
   expect server.receive(:update([shorten]), 999) == confirms(shorten)
 }
 
@@ -28,6 +28,6 @@ test "an update that was overtaken doesn't bring the old address back" {
   var server = NameServer(7, 100)
   _ = server.receive(:update([switch]), 0)
   _ = server.receive(:update([shorten]), 50)
-  expect server.tick(100) == confirms(switch)
-  expect server.tick(150) == confirms(shorten) and server.stage(3) == :switched
+  expect server.take_turn(100) == confirms(switch)
+  expect server.take_turn(150) == confirms(shorten) and server.stage(3) == :switched
 }

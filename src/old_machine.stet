@@ -171,7 +171,7 @@ pub fn OldMachine.receive(edit self, message: Message, now: Time) -> List<Envelo
 }
 
 // Sends whatever the new machine should have, and hasn't confirmed.
-pub fn OldMachine.tick(edit self, now: Time) -> List<Envelope> {
+pub fn OldMachine.take_turn(edit self, now: Time) -> List<Envelope> {
   claim every envelope in result { envelope.message is :transfer(_, _) }
   claim @passes_on_own_mail(result)
   claim @has_same_disk(old self)

@@ -15,13 +15,13 @@ test "a site is served while it's copied, and its mailbox goes with it" {
   expect replies(edit machine, :move(0), 10) == []
   expect replies(edit machine, :move(0), 70) == []
   expect replies(edit machine, :visit(0, 0)) == [:page(0, 0)]
-  expect machine.tick(109) == []
-  expect machine.tick(110) == [transfer(0, Bundle.of([1]))]
+  expect machine.take_turn(109) == []
+  expect machine.take_turn(110) == [transfer(0, Bundle.of([1]))]
 
   // This one just misses the copy, and follows it.
   expect replies(edit machine, :mail(0, 2)) == [:accepted(0, 2)]
   expect replies(edit machine, :stored(0, [1])) == [:moved(0)]
-  expect machine.tick(170) == [transfer(0, Bundle.of([2]))]
+  expect machine.take_turn(170) == [transfer(0, Bundle.of([2]))]
   expect replies(edit machine, :move(0)) == [:moved(0)]
 }
 
@@ -30,9 +30,9 @@ test "a crash restarts the copy, and keeps the mail" {
   _ = machine.receive(:mail(0, 1), 0)
   _ = machine.receive(:move(0), 0)
   machine.crash()
-  expect machine.tick(500) == []
+  expect machine.take_turn(500) == []
   _ = machine.receive(:move(0), 500)
-  expect machine.tick(599) == [] and machine.tick(600) == [transfer(0, Bundle.of([1]))]
+  expect machine.take_turn(599) == [] and machine.take_turn(600) == [transfer(0, Bundle.of([1]))]
 }
 
 test "late arrivals are forwarded, and mail is sent until it's confirmed" {
@@ -40,9 +40,9 @@ test "late arrivals are forwarded, and mail is sent until it's confirmed" {
   expect machine.receive(:visit(0, 0), 0) == [Envelope { to: :new_machine, message: :visit(0, 0) }]
   expect replies(edit machine, :mail(0, 1)) == [:accepted(0, 1), :transfer(0, Bundle.of([1]))]
   machine.crash()
-  expect machine.tick(60) == [transfer(0, Bundle.of([1]))]
+  expect machine.take_turn(60) == [transfer(0, Bundle.of([1]))]
   expect replies(edit machine, :stored(0, [1])) == []
-  expect machine.tick(120) == []
+  expect machine.take_turn(120) == []
 }
 
 test "it won't shut down with a site to serve" {
@@ -62,9 +62,9 @@ test "it shuts down once its mail is passed on, and accepts no more" {
 }
 
 type Mail = Int where 0 <= it <= 5
-type Step = mail(Mail) | stored(List<Mail>) | tick | crash
+type Step = mail(Mail) | stored(List<Mail>) | turn | crash
 
-test "each tick sends just the mail that's still unconfirmed" (steps: List<Step>) {
+test "each turn sends just the mail that's still unconfirmed" (steps: List<Step>) {
   var machine = forwarding_machine(), model = List<MailId>()
   for step in steps {
     match step {
@@ -77,9 +77,9 @@ test "each tick sends just the mail that's still unconfirmed" (steps: List<Step>
         model.retain(id => not mail.any(stored => stored == id))
       }
       :crash => machine.crash()
-      :tick => {
-        sent = machine.tick(0).flat_map(envelope => {
-          :transfer(0, bundle) = envelope.message else panic("a tick only sends transfers")
+      :turn => {
+        sent = machine.take_turn(0).flat_map(envelope => {
+          :transfer(0, bundle) = envelope.message else panic("a turn only sends transfers")
           bundle.list()
         })
 

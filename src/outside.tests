@@ -49,7 +49,7 @@ fn machines_reached(site_names: Str) -> (Set<Node>, Set<Node>) {
 
   var ahead = NameServer(1, 0)
   _ = ahead.receive(:update([1, 2].map(id => Version { record: id, stage: :switched })), 0)
-  _ = ahead.tick(0)
+  _ = ahead.take_turn(0)
 
   var outside = Outside(plan_file.parse(text), random.new(1), random.new(2))
   var visited = Set<Node>(), mailed = Set<Node>()

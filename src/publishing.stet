@@ -106,8 +106,8 @@ pub fn Publishing.reach_server(edit self, id: ServerId, message: Message) {
   @sent += @servers[id].receive(message, @now)
 }
 
-pub fn Publishing.tick_coordinator(edit self) { @sent += @coordinator.tick(@now) }
-pub fn Publishing.tick_server(edit self, id: ServerId) { @sent += @servers[id].tick(@now) }
+pub fn Publishing.coordinator_turn(edit self) { @sent += @coordinator.take_turn(@now) }
+pub fn Publishing.server_turn(edit self, id: ServerId) { @sent += @servers[id].take_turn(@now) }
 pub fn Publishing.crash_server(edit self, id: ServerId) { @servers[id].crash() }
 
 // Whether the answers that were really given would send someone who uses this name at `time` to the

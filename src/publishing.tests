@@ -8,8 +8,8 @@ type Step =
   | look_up(Name, Server)
   | arrive(u8)  // Something that was sent earlier arrives, perhaps again.
   | site_moves
-  | tick_coordinator
-  | tick_server(Server)
+  | coordinator_turn
+  | server_turn(Server)
   | crash(Server)
 
 const text = """
@@ -29,8 +29,8 @@ fn Publishing.arrive(edit self, envelope: Envelope) {
 // Lets each node do what's due, on a network that works.
 fn Publishing.take_turns(edit self) {
   var next = @sent.size
-  @tick_coordinator()
-  for id in 0..@servers.size { @tick_server(id) }
+  @coordinator_turn()
+  for id in 0..@servers.size { @server_turn(id) }
   while next < @sent.size {
     @arrive(@sent[next])
     next += 1
@@ -52,8 +52,8 @@ test "after any muddle, a working network gets the address switched and the shut
         publishing.arrive(publishing.sent[Int(at) % publishing.sent.size])
       }
       :site_moves => publishing.reach_coordinator(:moved(0))
-      :tick_coordinator => publishing.tick_coordinator()
-      :tick_server(server) => publishing.tick_server(server)
+      :coordinator_turn => publishing.coordinator_turn()
+      :server_turn(server) => publishing.server_turn(server)
       :crash(server) => publishing.crash_server(server)
     }
   }
@@ -72,10 +72,10 @@ test "after any muddle, a working network gets the address switched and the shut
 test "an answer has the stage that's published, even if the coordinator hasn't heard of it" {
   var publishing = Publishing(plan_file.parse(text))
   publishing.look_up(0, 0)
-  publishing.tick_coordinator()
+  publishing.coordinator_turn()
   publishing.arrive(publishing.sent[0])
   publishing.wait(7)
-  publishing.tick_server(0)
+  publishing.server_turn(0)
   publishing.look_up(0, 0)
   expect publishing.answers == [
     Answer { record: 0, server: 0, issued: 0, stage: :original },

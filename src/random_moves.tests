@@ -64,7 +64,7 @@ pub fn random_faults(edit rng: random.Rng) -> Text {
   text
 }
 
-// A plan with no loss or outage. Waits often end on a tick or next to one, names often end
+// A plan with no loss or outage. Waits often end on a turn or next to one, names often end
 // together, and a server may take longer than a lifetime.
 pub fn faultless_plan(edit rng: random.Rng) -> Plan {
   var plan = plan_file.parse(random_plan(edit rng))

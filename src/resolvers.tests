@@ -26,7 +26,7 @@ fn Scene.new() -> Scene {
 
 fn Scene.publish_host(edit self, stage: Stage) {
   _ = @servers[0].receive(:update([Version { record: host, stage }]), 0)
-  _ = @servers[0].tick(0)
+  _ = @servers[0].take_turn(0)
 }
 
 fn Scene.ask(edit self, provider: Size, name: RecordId, now: Time) -> Machine? {

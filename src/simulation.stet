@@ -22,7 +22,7 @@ pub type Simulation {
   pub readonly network: Network,
   pub readonly history: History,
   outages: Outages,
-  next_tick: Time = 0,
+  next_turn: Time = 0,
   pub readonly now: Time = 0,
   pub readonly shut_down_at: Time? = none,
 }
@@ -53,12 +53,12 @@ pub fn Simulation.step(edit self, limit: Time) -> Bool {
   // Whatever is still on the network lands, which shows whether anyone was left stranded.
   if @shut_down_at is not none { return @deliver_by(Int.max_value()) }
 
-  next = min(@next_tick, @outside.next_time() else @next_tick)
+  next = min(@next_turn, @outside.next_time() else @next_turn)
   if @deliver_by(min(next, limit)) { return true }
   if next > limit { return false }
 
   @advance(next)
-  if next == @next_tick { @tick() } else { @act_outside() }
+  if next == @next_turn { @take_turns() } else { @act_outside() }
   true
 }
 
@@ -73,13 +73,13 @@ fn Simulation.advance(edit self, now: Time) {
   }
 }
 
-fn Simulation.tick(edit self) {
-  @next_tick += turn_length
-  if @outages.is_up(:coordinator) { @send(:coordinator, @coordinator.tick(@now)) }
-  if @outages.is_up(:old_machine) { @send(:old_machine, @old_machine.tick(@now)) }
+fn Simulation.take_turns(edit self) {
+  @next_turn += turn_length
+  if @outages.is_up(:coordinator) { @send(:coordinator, @coordinator.take_turn(@now)) }
+  if @outages.is_up(:old_machine) { @send(:old_machine, @old_machine.take_turn(@now)) }
   for id in 0..@servers.size {
     if @outages.is_up(:name_server(id)) {
-      confirmations = @servers[id].tick(@now)
+      confirmations = @servers[id].take_turn(@now)
       @send(:name_server(id), confirmations)
     }
   }

@@ -16,7 +16,7 @@ const bakery = """
 
 fn shutdown_with(lines: Str) -> Time? { run_text("{bakery}\n{lines}").shut_down_at }
 
-// The copy, a tick to order the switch, the slow server, the short lifetime, and one more tick.
+// The copy, a turn to order the switch, the slow server, the short lifetime, and one more turn.
 const after_move = 30 * minute + minute + 2 * hour + 5 * minute + minute
 
 test "with time to prepare, only the short lifetime follows the switch" {
@@ -114,10 +114,10 @@ fn switched_at(time: Str, lines: Str = "") -> Simulation {
   run_text(bakery.replace("on=quick,slow", "on=quick,slow switch={time}") + "\n{lines}")
 }
 
-// The slow server, the short lifetime, and one more tick.
+// The slow server, the short lifetime, and one more turn.
 const after_order = 2 * hour + 5 * minute + minute
 
-test "a switch is ordered at the first tick from its time on" {
+test "a switch is ordered at the first turn from its time on" {
   expect switched_at(each("3d23h59m1s", "4d")).shut_down_at == 4 * day + after_order
   expect switched_at("4d1s").shut_down_at == 4 * day + minute + after_order
 }
@@ -128,7 +128,7 @@ test "a coordinator that's out at the agreed time orders the switch once it's ba
 }
 
 test "a switch whose time comes first still waits for the site, so nobody arrives too early" {
-  // These are before the move, during the copy, and at the tick that hands the site over.
+  // These are before the move, during the copy, and at the turn that hands the site over.
   early = switched_at(each("0s", "1d", "3d10m", "3d30m"))
   expect early.shut_down_at == 3 * day + after_move and not Audit.of(early).found_harm()
 

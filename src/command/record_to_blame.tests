@@ -63,7 +63,7 @@ test "a switch that can't be kept is put down to the site's move" {
   expect ran == saved("blame_late_move", exit_code: 1)
 }
 
-test "the blame goes by when the run stops, even between ticks" {
+test "the blame goes by when the run stops, even between turns" {
   plan_text = """
     name-server ns
     address soon.ie lifetime=1h on=ns switch=1h30s
