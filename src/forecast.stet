@@ -4,10 +4,16 @@
 // All lifetimes are shortened at the start. So a name's end only depends on the turn at which the
 // coordinator orders the switch of the address that it leads to. That's the turn at which the
 // address's sites are `ready` for it, unless its `switch=` is later.
+//
+// This file has the calculation. Its claims use the terms in forecast_specs.stet, and
+// forecast_proofs.stet ties those to the coordinator's ledger.
+
+part forecast_specs, forecast_proofs
 
 import ./ledger { Ledger, could_last, is_confirmed_before }
 import ./names { Record, RecordId }
-import ./plan { Plan, Server, Site }
+import ./pace { earliest_order, time_to_confirm }
+import ./plan { Plan }
 import ./times { Time, turn_length }
 
 pub type Forecast {
@@ -19,47 +25,6 @@ pub type Forecast {
     and every id, wait in @waits { is_slowest(@plan, @plan.names.records[id], wait) }
   claim @addresses.size == @plan.names.records.size
     and every id, address in @addresses { address == @plan.names.address_of(id) }
-
-spec fn is_slowest(plan: Plan, record: Record, wait: Int) -> Bool {
-  (every server in record.servers {
-    server < plan.servers.size and time_to_confirm(plan, plan.servers[server]) <= wait
-  })
-    and any server in record.servers {
-      server < plan.servers.size and time_to_confirm(plan, plan.servers[server]) == wait
-    }
-}
-
-// The last time at which anyone could use an old answer for the name, if its address's switch is
-// ordered at `ordered`.
-pub spec fn Forecast.last_use(self, id: RecordId, ordered: Int) -> Int {
-  decreases id
-  claim result >= 0
-
-  record = @plan.names.records.get(id) else return 0
-  wait = @waits[id]
-  match record.kind {
-    :address => max(wait + record.lifetime, ordered + wait + record.short_lifetime)
-    :alias(target) => @last_use(target, ordered)
-    :flat_alias(target) => {
-      old_until = @last_use(target, ordered)
-      max(min(wait, old_until) + record.lifetime, old_until + record.short_lifetime)
-    }
-  }
-}
-
-pub spec fn Forecast.arrivals_end(self, id: RecordId, ordered: Int) -> Int {
-  @last_use(id, ordered) + @plan.network.delay + 1
-}
-
-// When the switch of the name's address is ordered, if its sites are ready at `ready`.
-pub spec fn Forecast.order_time(self, id: RecordId, ready: Int) -> Int {
-  address = @plan.names.records.get(@plan.names.address_of(id)) else return ready
-  max(ready, address.switch_at.ceil_div(turn_length) * turn_length)
-}
-
-pub spec fn Forecast.end_if_ready(self, id: RecordId, ready: Int) -> Int {
-  @arrivals_end(id, @order_time(id, ready))
-}
 
 // When late arrivals end for one name.
 pub data Ending { record: RecordId, at: Time }
@@ -78,25 +43,6 @@ pub fn Forecast.new(take plan: Plan) -> Forecast {
   }
 
   Forecast { plan, waits, addresses }
-}
-
-// From one turn to the first that can act on something which takes `wait`. Even a message that
-// takes no time arrives after the turn that sent it.
-fn next_turn(wait: Time) -> Time { max(wait, 1).round_up(turn_length) }
-
-// The first turn at which the address's `switch=` lets its switch be ordered.
-pub fn earliest_order(address: Record) -> Time { Time(address.switch_at).round_up(turn_length) }
-
-// From the turn that asks for a move to the first that could order the switch. The request has one
-// trip before the copy. After it come the transfer, the new machine's receipt, and word of the
-// move.
-pub fn time_to_order(plan: Plan, site: Site) -> Time {
-  next_turn(plan.network.delay + site.copy_time) + next_turn(3 * plan.network.delay)
-}
-
-// From the turn that asks for an update until the coordinator hears that it's published.
-pub fn time_to_confirm(plan: Plan, server: Server) -> Time {
-  next_turn(plan.network.delay + server.lag) + plan.network.delay
 }
 
 // Returns when late arrivals end for each record, if its address's sites are ready at `ready`.
@@ -146,40 +92,6 @@ pub fn Forecast.last_names(self, ready: Time) -> List<Ending> {
   last
 }
 
-pub spec fn Forecast.are_last_names(self, ready: Int, names: [Ending]) -> Bool {
-  names.size == @plan.names.records.size and every address, last in names {
-    if @plan.names.records[address].kind is :address { @is_last(address, ready, last, names.size) }
-  }
-}
-
-// `last` leads to the address, and outlasts each of the first `count` names that do.
-pub spec fn Forecast.is_last(
-  self,
-  address: RecordId,
-  ready: Int,
-  last: Ending,
-  count: Int,
-) -> Bool {
-  last.record < @plan.names.records.size
-    and @plan.names.address_of(last.record) == address
-    and last.at == @end_if_ready(last.record, ready)
-    and every id in 0..count {
-      if @plan.names.address_of(id) == address { last.outlasts(id, @end_if_ready(id, ready)) }
-    }
-}
-
-// It ends after the other name, or else with it, and isn't declared later.
-pub spec fn Ending.outlasts(self, other: RecordId, at: Int) -> Bool {
-  @at > at or (@at == at and @record <= other)
-}
-
-// Late arrivals end by the cutoff for every name that leads to the address.
-pub spec fn Forecast.is_in_time(self, address: RecordId, ordered: Int, cutoff: Int) -> Bool {
-  every id in 0..@plan.names.records.size {
-    if @plan.names.address_of(id) == address { @arrivals_end(id, ordered) <= cutoff }
-  }
-}
-
 // Returns, at each address's id, the latest time to order its switch so that late arrivals end by
 // the cutoff for every name that leads to it. That's negative if even the start is too late.
 pub fn Forecast.latest_orders(self, cutoff: Time) -> List<Int> {
@@ -217,116 +129,7 @@ pub fn Forecast.latest_orders(self, cutoff: Time) -> List<Int> {
   limits
 }
 
-pub spec fn Forecast.are_latest_orders(self, cutoff: Int, orders: [Int]) -> Bool {
-  orders.size == @plan.names.records.size and every address, latest in orders {
-    every ordered: Time {
-      if @plan.names.records[address].kind is :address {
-        @is_in_time(address, ordered, cutoff) == (ordered <= latest)
-      }
-    }
-  }
-}
-
-// Of the first `count` names, each that leads to the address is last used within its limit.
-spec fn Forecast.keeps_limits(
-  self,
-  address: RecordId,
-  ordered: Int,
-  limits: [Int],
-  count: Int,
-) -> Bool {
-  every id in 0..min(count, limits.size) {
-    if @plan.names.address_of(id) == address { @last_use(id, ordered) <= limits[id] }
-  }
-}
-
 // The largest `old_until` for which `last_expiry` is within the limit.
 fn latest_old_answer(record: Record, shortened: Time, limit: Int) -> Int {
   limit - if shortened + record.lifetime <= limit { record.short_lifetime } else { record.lifetime }
-}
-
-// The ledger of a move whose switch of the name's address was ordered at `ordered`, if no server
-// took longer to confirm than the forecast allows.
-pub spec fn is_no_later(ledger: Ledger, plan: Plan, name: RecordId, ordered: Int) -> Bool {
-  every id, record in plan.names.records {
-    every server in record.servers {
-      if plan.names.leads_to(name, id) and record.kind is not :alias(_) {
-        confirmed = ledger.confirmed(id, server)
-        server < plan.servers.size
-          and confirmed.shortened is some(at)
-          and at <= time_to_confirm(plan, plan.servers[server])
-          and (record.kind is not :address
-            or (confirmed.switched is some(switched)
-              and switched <= ordered + time_to_confirm(plan, plan.servers[server])))
-      }
-    }
-  }
-}
-
-// If confirmations are that prompt, no old answer outlives the forecast, by the rules that the
-// coordinator goes by.
-pub proof fn no_answer_outlives(ahead: Forecast, ledger: Ledger, name: RecordId, ordered: Time) {
-  require is_no_later(ledger, ahead.plan, name, ordered)
-  decreases name
-  claim every time: Int {
-    if ledger.could_lead_to_old(ahead.plan.names, name, time) {
-      time <= ahead.last_use(name, ordered)
-    }
-  }
-
-  if ahead.plan.names.records.get(name)?.target() is some(target) {
-    no_answer_outlives(ahead, ledger, target, ordered)
-  }
-}
-
-// The same, if no server confirmed any sooner than the forecast supposes.
-pub spec fn is_no_sooner(ledger: Ledger, plan: Plan, name: RecordId, ordered: Int) -> Bool {
-  every id, record in plan.names.records {
-    every server in record.servers {
-      if plan.names.leads_to(name, id) and server < plan.servers.size {
-        wait = time_to_confirm(plan, plan.servers[server])
-        confirmed = ledger.confirmed(id, server)
-        (confirmed.shortened else wait) >= wait
-          and (confirmed.switched is not some(at) or at >= ordered + wait)
-      }
-    }
-  }
-}
-
-// If they're that slow, an old answer could be in use at any time up to the forecast.
-pub proof fn an_answer_lasts(
-  ahead: Forecast,
-  ledger: Ledger,
-  name: RecordId,
-  ordered: Time,
-  time: Time,
-) {
-  require name < ahead.plan.names.records.size and is_no_sooner(ledger, ahead.plan, name, ordered)
-  require time <= ahead.last_use(name, ordered) and time <= Int.max_value()
-  decreases name
-  claim ledger.could_lead_to_old(ahead.plan.names, name, time)
-
-  record = ahead.plan.names.records[name]
-  if record.kind is :alias(target) {
-    an_answer_lasts(ahead, ledger, target, ordered, time)
-  } else {
-    // It's the slowest server's last old answer, or else its last with the long lifetime.
-    wait = ahead.waits[name]
-    old_until = if record.target() is some(target) {
-      ahead.last_use(target, ordered)
-    } else {
-      ordered + wait
-    }
-
-    issued = min(
-      time,
-      if time <= old_until + record.short_lifetime { old_until } else { min(wait, old_until) },
-    )
-    if record.target() is some(target) { an_answer_lasts(ahead, ledger, target, ordered, issued) }
-    prove any server in record.servers {
-      confirmed = ledger.confirmed(name, server)
-      could_last(record, confirmed, issued, time)
-        and (record.kind is not :address or not is_confirmed_before(confirmed.switched, issued))
-    }
-  }
 }

@@ -1,4 +1,5 @@
 import random
+import ./pace { time_to_order }
 import ./random_moves { arrivals_ends, faultless_plan, records_used, run_at_full_delay }
 
 test "the forecast for each name is what a run at full delay gives" (seed: u64) {

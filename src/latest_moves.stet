@@ -2,9 +2,10 @@
 // other sites have already moved, and covers every name that leads to any of the site's addresses.
 
 import ./deadline
-import ./forecast { Ending, Forecast, earliest_order, time_to_order }
+import ./forecast { Ending, Forecast }
 import ./messages { SiteId }
 import ./names { RecordId }
+import ./pace { earliest_order, time_to_order }
 import ./plan { Plan, Site }
 import ./times { Seconds, Time, minute, turn_length }
 

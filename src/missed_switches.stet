@@ -1,8 +1,8 @@
 // Finds the addresses that weren't switched at the time that was agreed in their `switch=`.
 
 import ./coordinator { Coordinator }
-import ./forecast { time_to_confirm }
 import ./names { Record, RecordId }
+import ./pace { time_to_confirm }
 import ./plan { Plan, Server }
 import ./times { Time, time_text, turn_length }
 
