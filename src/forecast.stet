@@ -97,31 +97,28 @@ pub fn Forecast.last_names(self, ready: Time) -> List<Ending> {
 pub fn Forecast.latest_orders(self, cutoff: Time) -> List<Int> {
   claim @are_latest_orders(cutoff, result)
 
-  records = @plan.names.records
+  limits = @last_use_limits(cutoff)
+  List.filled_by(limits.size, id => {
+    latest_old_answer(@plan.names.records[id], @waits[id], limits[id]) - @waits[id]
+  })
+}
 
-  // Each entry is a limit on the record's last use, until the loop makes an address's into its
-  // answer. A name only points to an earlier one, so its limit is final when the loop reaches it.
-  var limits = List.filled(records.size, cutoff - @plan.network.delay - 1)
-  for id, record in reverse records {
-    invariant every address in 0..records.size {
-      every ordered: Time {
-        if records[address].kind is :address {
-          @is_in_time(address, ordered, cutoff)
-            == if address < id {
-              @keeps_limits(address, ordered, limits, id)
-            } else {
-              ordered <= limits[address]
-            }
-        }
-      }
-    }
+// Returns, for each record, the latest that an old answer for it may be used, so that late arrivals
+// end by the cutoff for it and for every name that leads to it.
+fn Forecast.last_use_limits(self, cutoff: Time) -> List<Int> {
+  claim @are_limits(cutoff, result, 0)
 
-    wait = @waits[id]
+  // Each name passes its limit on to its target. It only points to an earlier name, so its own
+  // limit is final when the loop reaches it.
+  var limits = List.filled(@plan.names.records.size, cutoff - @plan.network.delay - 1)
+  for id, record in reverse @plan.names.records {
+    invariant @are_limits(cutoff, limits, id)
+
     match record.kind {
-      :address => limits[id] = latest_old_answer(record, wait, limits[id]) - wait
+      :address => {}
       :alias(target) => limits[target] = min(limits[target], limits[id])
       :flat_alias(target) => {
-        limits[target] = min(limits[target], latest_old_answer(record, wait, limits[id]))
+        limits[target] = min(limits[target], latest_old_answer(record, @waits[id], limits[id]))
       }
     }
   }

@@ -88,6 +88,23 @@ pub spec fn Forecast.are_latest_orders(self, cutoff: Int, orders: [Int]) -> Bool
   }
 }
 
+// The limits tell just which orders are in time, though the first `count` names have yet to pass
+// theirs on. Once all of an address's names have, its own limit is enough.
+spec fn Forecast.are_limits(self, cutoff: Int, limits: [Int], count: Int) -> Bool {
+  limits.size == @plan.names.records.size and every address, limit in limits {
+    every ordered: Time {
+      if @plan.names.records[address].kind is :address {
+        @is_in_time(address, ordered, cutoff)
+          == if address < count {
+            @keeps_limits(address, ordered, limits, count)
+          } else {
+            @last_use(address, ordered) <= limit
+          }
+      }
+    }
+  }
+}
+
 // Of the first `count` names, each that leads to the address is last used within its limit.
 spec fn Forecast.keeps_limits(
   self,
