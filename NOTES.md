@@ -33,12 +33,8 @@
 - A name server may publish nothing, and a cutoff may be at the very start.
 
 **The move**
-- Nodes do what's due, and repeat what's unconfirmed, once a minute.
-- Visitors follow an `alias` themselves, so only its target's lifetime counts.
-- Lifetimes are shortened at the start of the run, and aren't restored. A site moves at its planned
-  time even if the shortening isn't confirmed.
-- An address's switch is ordered at the first turn at which the coordinator has heard that all of its
-  sites have moved, and its `switch=` has come. So `switch=0s` is the same as none.
+- Shortened lifetimes aren't restored. A site moves at its planned time even if the shortening isn't
+  confirmed.
 - An answer may be used up to and including the last second of its lifetime. Forwarding lasts for
   the network's `delay` beyond that, for whoever is still on the way.
 - The old machine forwards every moved site until it shuts down, even past that site's safe time.

@@ -1,7 +1,21 @@
 #!/bin/sh
-# Runs the built program on README.md's example.
+# Runs the built program on README.md's examples.
 set -e
-plan=$(dirname "$0")/../examples/reseller.plan
+top=$(dirname "$0")/..
+plan=$top/examples/reseller.plan
+
+# Fails unless README.md shows all of this file, as an indented block.
+is_shown() {
+  case $(cat "$top/README.md") in
+    *"$(sed '/./s/^/    /' "$1")"*) ;;
+    *) echo "README.md doesn't show $1"; return 1 ;;
+  esac
+}
+
+is_shown "$top/examples/shop.plan"
+"$PROGRAM" "$top/examples/shop.plan" > out
+grep -q '^The old machine shut down' out
+is_shown out
 
 for seed in 1 2 3 4 5; do
   "$PROGRAM" "$plan" --seed $seed > out
